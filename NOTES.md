@@ -1,0 +1,24 @@
+# Notes
+
+## Open questions about the spec
+- **What does the top of a run mean for a slide?** Everything above is carried along, so a slide
+  depends only on the run's lowest layer. That layer has just one other place to go.
+- **Where do flipped and reinserted layers land?** The spec only says that touching layers differ.
+  Here each layer leans left or right of the one below it. A flip keeps the leans at both ends of
+  the run, and a reinserted run keeps all of its own. So no move can cause a clash, and each can be
+  reversed.
+- **Can the bottom layer move?** Not here. It's a fixed seed at A, since sliding it would only
+  rename the letters. It does count when the stack is compared with the target.
+- **Should progress be saved?** The spec doesn't ask for it, so the game touches no file, and every
+  puzzle is open from the start.
+
+## Rules that must always hold
+1. Two touching layers never share a position.
+2. When I move layers, everything above goes along in one piece, nothing below moves, and no layer
+   is gained or lost.
+3. I can take back any move, and get exactly the stack that I had.
+4. I win exactly when my stack is the target, wherever its repeat starts and whatever its letters
+   are called.
+5. Every puzzle starts with a fault, and can be solved in its stated number of moves.
+6. A layer is marked exactly when its two neighbors match.
+7. My move count is the number of moves that led to the stack that I see.
