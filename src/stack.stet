@@ -1,0 +1,59 @@
+// A stack of close-packed atomic layers, numbered up from the seed, which is layer 0.
+
+// Where a layer's atoms sit, seen from above. Going right, the positions run A, B, C, A and so on.
+pub table Position | letter: Str {
+  a                | "A"
+  b                | "B"
+  c                | "C"
+}
+
+// A layer rests in the hollows of the one below, either one step to the left or one to the right.
+pub table Lean | step: Int {
+  left         | -1
+  right        | 1
+}
+
+// Each offset is how many steps a layer is to the right of the seed, so together they trace the
+// zigzag of the side view.
+pub type Stack { pub readonly offsets: List<Int> }
+  claim @offsets.size > 0 and @offsets[0] == 0
+  claim every layer in 1..@offsets.size { (@offsets[layer] - @offsets[layer - 1]).abs() == 1 }
+
+// Grows a layer on the seed for each lean.
+pub fn Stack.new(leans: [Lean]) -> Stack {
+  var offsets: List<Int> = [0]
+  for lean in leans { offsets.push(offsets[offsets.size - 1] + lean.step) }
+  Stack { offsets }
+}
+
+// The number of layers, with the seed.
+pub fn Stack.size(self) -> Size { @offsets.size }
+
+pub fn Stack.position(self, layer: Int) -> Position {
+  require 0 <= layer < @size()
+
+  match @offsets[layer].floor_mod(3) {
+    0 => :a
+    1 => :b
+    else => :c
+  }
+}
+
+pub proof fn touching_layers_differ(stack: Stack, layer: Int) {
+  require 1 <= layer < stack.size()
+
+  claim stack.position(layer) != stack.position(layer - 1)
+}
+
+pub fn Stack.lean(self, layer: Int) -> Lean {
+  require 1 <= layer < @size()
+
+  if @offsets[layer] > @offsets[layer - 1] { :right } else { :left }
+}
+
+// A layer is marked where the zigzag turns. Crystallographers call such a layer hexagonal.
+pub fn Stack.is_marked(self, layer: Int) -> Bool {
+  claim result == (0 < layer < @size() - 1 and @position(layer - 1) == @position(layer + 1))
+
+  0 < layer < @size() - 1 and @lean(layer) != @lean(layer + 1)
+}
