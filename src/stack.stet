@@ -1,4 +1,5 @@
 // A stack of close-packed atomic layers, numbered up from the seed, which is layer 0.
+part moves
 
 // Where a layer's atoms sit, seen from above. Going right, the positions run A, B, C, A and so on.
 pub table Position | letter: Str {

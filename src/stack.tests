@@ -18,3 +18,62 @@ test "a layer is marked if its neighbors match, so never at either end" {
   expect marks("ABABAB") == ".****."
   expect marks("ABCBABC") == "..*.*.."
 }
+
+fn after(word: Str, move: Move) -> Text { letters(stack_of(word).after(move)) }
+
+test "a slide carries everything above it along" {
+  expect after("ABCABC", :slide(3)) == "ABCBCA"
+  expect after("ABCABC", :slide(1)) == "ACABCA"
+  expect after("ABCABC", :slide(5)) == "ABCABA"
+}
+
+test "a flip turns a run over, and what's above rides on its new top" {
+  expect after("ABCABC", :flip(Run { low: 1, high: 3 })) == "ABACAB"
+  expect after("ABCABA", :flip(Run { low: 2, high: 5 })) == "ABCACB"
+  expect after("ABCABC", :flip(Run { low: 2, high: 2 })) == "ABCABC"
+}
+
+test "a reinserted run keeps its leans" {
+  expect after("ABCBAB", :reinsert(Run { low: 3, high: 4 }, 1)) == "ACBCAB"
+  expect after("ABCBAB", :reinsert(Run { low: 1, high: 1 }, 4)) == "ABACAB"
+  expect after("ABCBAB", :reinsert(Run { low: 2, high: 3 }, 2)) == "ABCBAB"
+}
+
+test "no move takes the seed or reaches past the top" {
+  run = Run { low: 2, high: 3 }
+  expect not Move.slide(0).fits(4) and not Move.slide(4).fits(4)
+  expect not Move.flip(run).fits(3)
+  expect not Move.reinsert(run, 0).fits(4) and not Move.reinsert(run, 3).fits(4)
+}
+
+test "four layers have three slides, three flips and eight ways to reinsert" {
+  moves = all_moves(4)
+  expect moves.size == 14 and Set.of(moves).size == 14 and moves.all(move => move.fits(4))
+}
+
+fn opposite(lean: Lean) -> Lean {
+  if lean is :left { :right } else { :left }
+}
+
+// A model that cuts and joins lists of leans, in which layer 1's comes first.
+fn leans_after(leans: [Lean], move: Move) -> List<Lean> {
+  match move {
+    :slide(layer) => leans[..layer - 1] + [opposite(leans[layer - 1])] + leans[layer..]
+    :flip(run) => {
+      leans[..run.low] + leans[run.low..run.high].reversed().map(opposite) + leans[run.high..]
+    }
+    :reinsert(run, to) => {
+      rest = leans[..run.low - 1] + leans[run.high..]
+      rest[..to - 1] + leans[run.low - 1..run.high] + rest[to - 1..]
+    }
+  }
+}
+
+type Leans = List<Lean> where it.size <= 12
+
+test "every move agrees with the model" (leans: Leans) {
+  stack = Stack(leans)
+  for move in all_moves(stack.size()) {
+    expect stack.after(move) == Stack(leans_after(leans, move))
+  }
+}

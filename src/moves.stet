@@ -1,0 +1,138 @@
+// The three moves. Each carries the layers above it along, and each can be reversed.
+part of stack
+
+// The layers from `low` to `high`, with both ends. The seed is never in a run.
+pub data Run { low: Size, high: Size } where 1 <= low <= high
+
+pub fn Run.size(self) -> Size { @high - @low + 1 }
+
+pub fn Run.has(self, layer: Int) -> Bool { @low <= layer <= @high }
+
+pub fn Run.moved_to(self, low: Size) -> Run { Run { low, high: low + @size() - 1 } }
+
+pub type Move =
+  // Shifts this layer to the only other position that the layer below leaves free.
+  | slide(layer: Size)
+  // Turns the run upside down.
+  | flip(Run)
+  // Takes the run out, and puts it back so that its lowest layer has the number `to`.
+  | reinsert(Run, to: Size)
+
+// Whether a stack with this many layers has all those that the move needs.
+pub fn Move.fits(self, size: Size) -> Bool {
+  match self {
+    :slide(layer) => 1 <= layer < size
+    :flip(run) => run.high < size
+    :reinsert(run, to) => run.high < size and 1 <= to <= size - run.size()
+  }
+}
+
+pub fn Move.reversed(self) -> Move {
+  match self {
+    :slide(_) | :flip(_) => self
+    :reinsert(run, to) => :reinsert(run.moved_to(to), run.low)
+  }
+}
+
+// The lowest and highest layers that a move works on.
+pub spec fn span(move: Move) -> (Int, Int) {
+  match move {
+    :slide(layer) => (layer, layer)
+    :flip(run) => (run.low, run.high)
+    :reinsert(run, to) => (min(run.low, to), max(run.high, to + run.high - run.low))
+  }
+}
+
+pub fn Stack.after(self, move: Move) -> Stack {
+  require move.fits(@size())
+
+  claim result.size() == @size()
+
+  // Nothing below the move changes, and all that's above it is shifted as far as its top layer.
+  spec low = span(move).0
+  spec high = span(move).1
+  claim every layer in 0..low { result.offsets[layer] == @offsets[layer] }
+  claim every layer in high..@size() {
+    result.offsets[layer] - @offsets[layer] == result.offsets[high] - @offsets[high]
+  }
+
+  match move {
+    :slide(layer) => @slid(layer)
+    :flip(run) => @flipped(run)
+    :reinsert(run, to) if to < run.low => @swapped(to, run.low, run.high + 1)
+    :reinsert(run, to) => @swapped(run.low, run.high + 1, to + run.size())
+  }
+}
+
+pub proof fn every_move_can_be_reversed(stack: Stack, move: Move) {
+  require move.fits(stack.size())
+
+  claim move.reversed().fits(stack.size())
+  claim stack.after(move).after(move.reversed()) == stack
+}
+
+fn Stack.slid(self, low: Size) -> Stack {
+  require 1 <= low < @size()
+
+  shift = -2 * @lean(low).step
+  Stack {
+    offsets: List.filled_by(
+      @size(),
+      layer => @offsets[layer] + if layer < low { 0 } else { shift },
+    ),
+  }
+}
+
+// The run's top layer lands where its lowest one was.
+fn Stack.flipped(self, run: Run) -> Stack {
+  require run.high < @size()
+
+  shift = @offsets[run.low] - @offsets[run.high]
+  offsets = List.filled_by(@size(), layer => {
+    if layer < run.low {
+      @offsets[layer]
+    } else if layer <= run.high {
+      @offsets[run.low + run.high - layer] + shift
+    } else {
+      @offsets[layer] + 2 * shift
+    }
+  })
+
+  Stack { offsets }
+}
+
+// The layers in `low..middle` change places with those in `middle..end`. Each keeps its lean.
+fn Stack.swapped(self, low: Size, middle: Size, end: Size) -> Stack {
+  require 1 <= low <= middle <= end <= @size()
+
+  lower_shift = @offsets[middle - 1] - @offsets[low - 1]
+  upper_shift = @offsets[end - 1] - @offsets[middle - 1]
+  offsets = List.filled_by(@size(), layer => {
+    if layer < low or layer >= end {
+      @offsets[layer]
+    } else if layer < low + (end - middle) {
+      @offsets[layer + (middle - low)] - lower_shift
+    } else {
+      @offsets[layer - (end - middle)] + upper_shift
+    }
+  })
+
+  Stack { offsets }
+}
+
+// Every move that fits a stack with this many layers, apart from those that leave a run as it is.
+pub fn all_moves(size: Size) -> List<Move> {
+  var moves = List<Move>()
+  for low in 1..size {
+    moves.push(:slide(low))
+    for high in low..size {
+      run = Run { low, high }
+      if high > low { moves.push(:flip(run)) }
+      for to in 1..=size - run.size() {
+        if to != low { moves.push(:reinsert(run, to)) }
+      }
+    }
+  }
+
+  moves
+}
