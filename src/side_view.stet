@@ -25,14 +25,27 @@ table bond(lean: Lean) -> Str {
   :right => "\u{2571}"
 }
 
-// Draws the seed on the frame's last row. Bonds get rows of their own if there's room for that.
-pub fn draw(edit frame: Frame, stack: Stack) {
-  rows_per_layer = if 2 * stack.size() - 1 <= frame.rows { 2 } else { 1 }
-  seed_column = (left_margin + frame.columns - right_margin) / 2
-  for layer, offset in stack.offsets {
+pub data Scene {
+  stack: Stack,
+  // The view is centered on a stack that doesn't change, so that layers which stay put look still.
+  centered_on: Stack,
+  cursor: Size? = none,
+}
+
+// How many of the available rows to use. Bonds get rows of their own if there's room for that.
+pub fn rows_for(layers: Size, available: Int) -> Size {
+  if 2 * layers - 1 <= available { 2 * layers - 1 } else { layers }
+}
+
+// Draws the seed on the frame's last row.
+pub fn draw(edit frame: Frame, scene: Scene) {
+  stack = scene.stack
+  rows_per_layer = if rows_for(stack.size(), frame.rows) > stack.size() { 2 } else { 1 }
+  for layer, column in zigzag_columns(stack, scene.centered_on, frame.columns) {
     row = frame.rows - 1 - layer * rows_per_layer
-    column = seed_column + offset * columns_per_step
-    draw_layer(edit frame, stack, layer, column, row)
+    draw_number(edit frame, scene, layer, row)
+    draw_atoms(edit frame, stack.position(layer), column, row)
+    if stack.is_marked(layer) { frame.put(frame.columns - 2, row, mark, mark_style) }
     if layer > 0 {
       lean = stack.lean(layer)
       frame.put(column - lean.step, row + rows_per_layer - 1, bond(lean), Style {})
@@ -40,11 +53,32 @@ pub fn draw(edit frame: Frame, stack: Stack) {
   }
 }
 
-fn draw_layer(edit frame: Frame, stack: Stack, layer: Int, column: Int, row: Int) {
-  name = if layer == 0 { "seed" } else { "{layer}" }
-  frame.put(0, row, name.pad_start(4), Style { dim: true })
+// The column of each layer's letter. The view pans only as far as it must to keep them all in
+// sight.
+fn zigzag_columns(stack: Stack, centered_on: Stack, width: Size) -> List<Int> {
+  (first, last) = (left_margin, width - right_margin - 1)
+  (centered_left, centered_right) = reach(centered_on)
+  (left, right) = reach(stack)
+  wanted = (first + last - centered_left - centered_right) / 2
+  seed = max(min(wanted, last - right), first - left)
+  stack.offsets.map(offset => seed + offset * columns_per_step)
+}
 
-  position = stack.position(layer)
+// The zigzag's leftmost and rightmost columns, counted from the seed's.
+fn reach(stack: Stack) -> (Int, Int) {
+  var left = 0, right = 0
+  for offset in stack.offsets { (left, right) = (min(left, offset), max(right, offset)) }
+  (left * columns_per_step, right * columns_per_step)
+}
+
+fn draw_number(edit frame: Frame, scene: Scene, layer: Size, row: Int) {
+  name = if layer == 0 { "seed" } else { "{layer}" }
+  is_at_cursor = scene.cursor == some(layer)
+  frame.put(0, row, name.pad_start(4), Style { dim: not is_at_cursor, bold: is_at_cursor })
+  if is_at_cursor { frame.put(0, row, "▶", Style { bold: true }) }
+}
+
+fn draw_atoms(edit frame: Frame, position: Position, column: Int, row: Int) {
   color = color_of(position)
   first_atom = left_margin + (column - left_margin).floor_mod(columns_per_atom)
   for atom in first_atom..frame.columns - right_margin by columns_per_atom {
@@ -52,5 +86,4 @@ fn draw_layer(edit frame: Frame, stack: Stack, layer: Int, column: Int, row: Int
   }
 
   frame.put(column, row, position.letter, Style { color, bold: true })
-  if stack.is_marked(layer) { frame.put(frame.columns - 2, row, mark, mark_style) }
 }

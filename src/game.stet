@@ -1,0 +1,37 @@
+// One attempt at a puzzle.
+import ./puzzle { Puzzle }
+import ./stack { Move, Stack }
+import ./trail { Trail }
+
+pub type Game { pub readonly puzzle: Puzzle, pub readonly played: Trail }
+  // So the moves that are counted lead from the puzzle's stack to the player's.
+  claim @played.first() == @puzzle.start()
+
+pub fn Game.new(take puzzle: Puzzle) -> Game { Game { puzzle, played: Trail(puzzle.start()) } }
+
+pub fn Game.stack(self) -> read Stack { @played.last() }
+
+pub fn Game.move_count(self) -> Size { @played.moves.size }
+
+pub fn Game.is_solved(self) -> Bool { @puzzle.target.matches(@stack()) }
+
+// Returns false for a move that changes nothing, which isn't counted.
+pub fn Game.play(edit self, move: Move) -> Bool {
+  require move.fits(@stack().size())
+
+  claim @stack() == (old self).stack().after(move)
+  claim result == (@stack() != (old self).stack())
+  claim @played.stacks == if result { old @played.stacks + [@stack()] } else { old @played.stacks }
+
+  if @stack().after(move) == @stack() { return false }
+  @played.push(move)
+  true
+}
+
+// Returns false if there's no move to take back.
+pub fn Game.undo(edit self) -> Bool {
+  claim result == ((old self).move_count() > 0)
+  claim @played.stacks == (old @played.stacks)[..max((old self).move_count(), 1)]
+
+  @played.pop() is not none
+}
