@@ -2,13 +2,21 @@
 import ./crystal { Crystal }
 import ./game { Game }
 import ./puzzle { Puzzle }
-import ./stack { Lean, Move }
+import ./stack { Lean, Move, Run, Stack }
 import ./trail { Trail }
+
+pub type Hand =
+  | empty
+  // The run reaches from `anchor` to the cursor.
+  | selecting(anchor: Size)
+  // The run has been lifted out. The cursor is where its lowest layer would land.
+  | carrying(Run)
 
 pub type App {
   pub readonly game: Game,
   // The layer that the player is pointing at.
   pub readonly cursor: Size = 1,
+  pub readonly hand: Hand = :empty,
   // Says why the last key did nothing.
   pub readonly notice: Text = "",
 }
@@ -22,27 +30,74 @@ pub fn App.new() -> App {
 
 pub fn App.clear_notice(edit self) { @notice.clear() }
 
-// The cursor stops at the top, and above the seed.
-pub fn App.move_cursor(edit self, layers: Int) {
-  @cursor = (@cursor + layers).clamp(1, @game.stack().size() - 1)
+// The layers that a move would work on.
+pub fn App.run(self) -> Run {
+  match @hand {
+    :empty => Run { low: @cursor, high: @cursor }
+    :selecting(anchor) => Run { low: min(anchor, @cursor), high: max(anchor, @cursor) }
+    :carrying(run) => run.moved_to(@cursor)
+  }
 }
 
-pub fn App.slide(edit self) { @play(:slide(@cursor)) }
+// While a run is carried, the player sees what dropping it would make.
+pub fn App.shown_stack(self) -> Stack {
+  if @hand is :carrying(run) { @game.stack().after(:reinsert(run, @cursor)) } else { @game.stack() }
+}
+
+// The cursor stops above the seed, and where it or the run that it carries reaches the top.
+pub fn App.move_cursor(edit self, layers: Int) {
+  height = if @hand is :carrying(run) { run.size() } else { 1 }
+  @cursor = (@cursor + layers).clamp(1, @game.stack().size() - height)
+}
+
+pub fn App.toggle_selection(edit self) {
+  @hand = if @hand is :empty { :selecting(@cursor) } else { :empty }
+}
+
+pub fn App.let_go(edit self) {
+  if @hand is :carrying(run) { @cursor = run.low }
+  @hand = :empty
+}
+
+pub fn App.slide(edit self) { @play(:slide(@run().low)) }
 
 pub fn App.slide_toward(edit self, lean: Lean) {
-  if @game.stack().lean(@cursor) == lean {
-    @notice = "Layer {@cursor} already leans {lean.name}. It can only slide the other way."
+  layer = @run().low
+  if @game.stack().lean(layer) == lean {
+    @notice = "Layer {layer} already leans {lean.name}. It can only slide the other way."
   } else {
     @slide()
   }
 }
 
+pub fn App.flip(edit self) {
+  if @run().size() == 1 {
+    @notice = "A flip takes two layers or more. Select them with Space and the arrows."
+  } else {
+    @play(:flip(@run()))
+  }
+}
+
+pub fn App.lift(edit self) {
+  run = @run()
+  (@hand, @cursor) = (:carrying(run), run.low)
+}
+
+pub fn App.drop(edit self) {
+  if @hand is :carrying(run) { @play(:reinsert(run, @cursor)) }
+}
+
 fn App.play(edit self, move: Move) {
+  @hand = :empty
   if not @game.play(move) { @notice = "That changes nothing, so it isn't counted." }
 }
 
 pub fn App.undo(edit self) {
+  @let_go()
   if not @game.undo() { @notice = "There's no move to take back." }
 }
 
-pub fn App.restart(edit self) { @game = Game(@game.puzzle) }
+pub fn App.restart(edit self) {
+  @let_go()
+  @game = Game(@game.puzzle)
+}

@@ -6,22 +6,45 @@ import ./app { App }
 // The keys to list at the bottom of the screen, with what they do.
 pub fn summary(app: App) -> List<(Str, Str)> {
   if app.game.is_solved() { return [("u", "undo"), ("x", "restart"), ("q", "quit")] }
-  [("↑↓", "layer"), ("s", "slide"), ("u", "undo"), ("x", "restart"), ("q", "quit")]
+  moves: List<(Str, Str)> = [("s", "slide"), ("f", "flip"), ("r", "reinsert")]
+  match app.hand {
+    :empty => [("↑↓", "layer"), ("Space", "select")] + moves + [("u", "undo"), ("q", "quit")]
+    :selecting(_) => [("↑↓", "extend the run")] + moves + [("Esc", "let go")]
+    :carrying(_) => [("↑↓", "carry the run"), ("Enter", "drop it here"), ("Esc", "put it back")]
+  }
 }
 
 pub fn handle(edit app: App) {
-  if not app.game.is_solved() { handle_moves(edit app) }
+  if not app.game.is_solved() {
+    handle_cursor(edit app)
+    if app.hand is :carrying(_) {
+      on([:enter, :char('r'), :char(' ')], edit app, App.drop)
+    } else {
+      handle_moves(edit app)
+    }
+  }
+
+  on([:escape], edit app, App.let_go)
   on([:char('u'), :backspace], edit app, App.undo)
   on([:char('x')], edit app, App.restart)
   if ui.is_pressed(:char('q')) { ui.quit() }
 }
 
-fn handle_moves(edit app: App) {
+fn handle_cursor(edit app: App) {
+  size = app.game.stack().size()
   on([:up, :char('k')], edit app, (edit it) => it.move_cursor(1))
   on([:down, :char('j')], edit app, (edit it) => it.move_cursor(-1))
+  on([:home, :page_up], edit app, (edit it) => it.move_cursor(size))
+  on([:end, :page_down], edit app, (edit it) => it.move_cursor(-size))
+}
+
+fn handle_moves(edit app: App) {
+  on([:char(' ')], edit app, App.toggle_selection)
   on([:char('s')], edit app, App.slide)
   on([:left], edit app, (edit it) => it.slide_toward(:left))
   on([:right], edit app, (edit it) => it.slide_toward(:right))
+  on([:char('f')], edit app, App.flip)
+  on([:char('r')], edit app, App.lift)
 }
 
 // A notice lasts until the next key that means something.

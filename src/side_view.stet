@@ -1,7 +1,7 @@
 // Draws a stack from the side. Each layer is a row of atoms, and one atom of each is lettered and
 // joined to the one below, which makes the zigzag.
 import extra/tui { Color, Frame, Style }
-import ./stack { Lean, Position, Stack }
+import ./stack { Lean, Position, Run, Stack }
 
 const columns_per_step = 2
 const columns_per_atom = 3 * columns_per_step
@@ -30,6 +30,7 @@ pub data Scene {
   // The view is centered on a stack that doesn't change, so that layers which stay put look still.
   centered_on: Stack,
   cursor: Size? = none,
+  held: Run? = none,
 }
 
 // How many of the available rows to use. Bonds get rows of their own if there's room for that.
@@ -44,7 +45,8 @@ pub fn draw(edit frame: Frame, scene: Scene) {
   for layer, column in zigzag_columns(stack, scene.centered_on, frame.columns) {
     row = frame.rows - 1 - layer * rows_per_layer
     draw_number(edit frame, scene, layer, row)
-    draw_atoms(edit frame, stack.position(layer), column, row)
+    is_held = scene.held is some(run) and run.has(layer)
+    draw_atoms(edit frame, stack.position(layer), is_held, column, row)
     if stack.is_marked(layer) { frame.put(frame.columns - 2, row, mark, mark_style) }
     if layer > 0 {
       lean = stack.lean(layer)
@@ -78,12 +80,12 @@ fn draw_number(edit frame: Frame, scene: Scene, layer: Size, row: Int) {
   if is_at_cursor { frame.put(0, row, "▶", Style { bold: true }) }
 }
 
-fn draw_atoms(edit frame: Frame, position: Position, column: Int, row: Int) {
+fn draw_atoms(edit frame: Frame, position: Position, is_held: Bool, column: Int, row: Int) {
   color = color_of(position)
   first_atom = left_margin + (column - left_margin).floor_mod(columns_per_atom)
   for atom in first_atom..frame.columns - right_margin by columns_per_atom {
-    frame.put(atom, row, "·", Style { color })
+    frame.put(atom, row, if is_held { "●" } else { "·" }, Style { color })
   }
 
-  frame.put(column, row, position.letter, Style { color, bold: true })
+  frame.put(column, row, position.letter, Style { color, bold: true, reverse: is_held })
 }

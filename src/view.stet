@@ -60,9 +60,10 @@ fn heading(app: App) {
 fn stack_panel(app: App) {
   is_solved = app.game.is_solved()
   scene = side_view.Scene {
-    stack: app.game.stack(),
+    stack: app.shown_stack(),
     centered_on: app.game.puzzle.start(),
     cursor: if is_solved { none } else { some(app.cursor) },
+    held: if app.hand is :empty { none } else { some(app.run()) },
   }
 
   border = Style { color: if is_solved { :green } else { :usual } }

@@ -1,9 +1,13 @@
 // A Session runs the view with no terminal.
+import ./helpers { letters }
 
 const up = "\x1b[A"
 const down = "\x1b[B"
 const right = "\x1b[C"
 const left = "\x1b[D"
+const home = "\x1b[H"
+const end = "\x1b[F"
+const escape = "\x1b"
 
 fn type_keys(edit app: App, typed: Str, size: (Int, Int) = (80, 24)) -> Text {
   var session = ui.Session.new(size)
@@ -14,6 +18,12 @@ fn type_keys(edit app: App, typed: Str, size: (Int, Int) = (80, 24)) -> Text {
 fn screen_after(typed: Str) -> Text {
   var app = App.new()
   type_keys(edit app, typed)
+}
+
+fn stack_after(typed: Str) -> Text {
+  var app = App.new()
+  _ = type_keys(edit app, typed)
+  letters(app.shown_stack())
 }
 
 test "the screen shows the target, the count to beat and the keys" {
@@ -34,6 +44,38 @@ test "a layer can't slide further the way that it leans" {
 test "the cursor stops above the seed and at the top" {
   expect screen_after(down).contains("▶  1")
   expect screen_after(up.repeat(20)).contains("▶  7")
+}
+
+test "Space selects a run upward or downward, and Space or Escape lets it go" {
+  expect screen_after(each("k kk", "kkk jj")).lines().count(line => line.contains("●")) == 3
+  expect screen_after("k kk" + each(" ", escape)) == screen_after("kkk")
+}
+
+test "a run slides from its lowest layer" {
+  expect stack_after("") == "ABCACABC"
+  expect stack_after("k kks") == "ABABABCA"
+}
+
+test "f flips the run" {
+  expect stack_after(" kkf") == "ABACBCAB"
+  expect screen_after("f").contains("two layers or more")
+}
+
+test "a carried run is shown in place, and counts as one move when it's dropped" {
+  expect stack_after("kkkrkk") == "ABCABCBC" and screen_after("kkkrkk").contains("Moves 0")
+  expect stack_after("kkkrkk\r") == "ABCABCBC" and screen_after("kkkrkk\r").contains("Moves 1")
+  expect screen_after("kkkrkk" + escape) == screen_after("kkk")
+}
+
+test "a carried run stops at both ends, and can't be slid or flipped" {
+  expect stack_after("kkk kr" + home) == "ABCABCBC"
+  expect stack_after("kkk kr" + end) == "ACABCABC"
+  expect screen_after("kkk krsf") == screen_after("kkk kr")
+}
+
+test "a move that changes nothing isn't counted" {
+  screen = screen_after(each("r\r", "rk\r", "kk kkf"))
+  expect screen.contains("isn't counted") and screen.contains("Moves 0")
 }
 
 test "undo and restart take moves off the count" {
