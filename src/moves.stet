@@ -18,6 +18,17 @@ pub type Move =
   // Takes the run out, and puts it back so that its lowest layer has the number `to`.
   | reinsert(Run, to: Size)
 
+// From the simplest to the hardest to see.
+pub type MoveKind = slide | flip | reinsert
+
+pub fn Move.kind(self) -> MoveKind {
+  match self {
+    :slide(_) => :slide
+    :flip(_) => :flip
+    :reinsert(_, _) => :reinsert
+  }
+}
+
 // Whether a stack with this many layers has all those that the move needs.
 pub fn Move.fits(self, size: Size) -> Bool {
   match self {
@@ -121,6 +132,7 @@ fn Stack.swapped(self, low: Size, middle: Size, end: Size) -> Stack {
 }
 
 // Every move that fits a stack with this many layers, apart from those that leave a run as it is.
+// The simplest kinds come first.
 pub fn all_moves(size: Size) -> List<Move> {
   var moves = List<Move>()
   for low in 1..size {
@@ -134,5 +146,5 @@ pub fn all_moves(size: Size) -> List<Move> {
     }
   }
 
-  moves
+  moves.sorted_by(move => Int(move.kind()))
 }

@@ -36,6 +36,12 @@ pub fn Solver.fewest_moves(self, from: Stack) -> Size {
   @distances[pack(from)]
 }
 
+// The simplest move that begins a shortest solution, or none if the stack is solved.
+pub fn Solver.best_move(self, from: Stack) -> Move? {
+  fewest = @fewest_moves(from)
+  stack.all_moves(@size).first_where(move => @fewest_moves(from.after(move)) < fewest)
+}
+
 // Fills in the stacks that are one move beyond those at this distance. Once the edge of the search
 // is wide, it's far quicker to ask each remaining stack for a single neighbor on that edge.
 fn reach_further(edit distances: [u8], moves: [Move], distance: u8) {

@@ -49,3 +49,9 @@ test "packed moves agree with the game's" (bits: u32, size: StackSize) {
     expect packed_after(pack(from), move) == pack(from.after(move))
   }
 }
+
+test "the best move is the simplest that gets closer" {
+  solver = Solver(Crystal("3C", "ABC"), 8)
+  expect solver.best_move(stack_of("ABCACABC")) == :slide(4)
+  expect solver.best_move(stack_of("ABCABCAB")) is none
+}

@@ -1,0 +1,160 @@
+// The puzzles, from a single fault to long repeats, and how each is scrambled.
+import random
+import ./crystal { Crystal }
+import ./puzzle { Puzzle }
+import ./solver { Solver, StackSize }
+import ./stack { Move, MoveKind, Stack }
+import ./trail { Trail }
+
+pub data Level {
+  title: Text,
+  tip: Text,
+  target: Crystal,
+  size: StackSize,
+  // The kind of each move in the scramble, so par is the length of this list.
+  scramble: List<MoveKind>,
+  // How many of the last moves wander instead of leading further away, so that par can be beaten.
+  spare_moves: Size = 0,
+}
+
+pub const levels: List<Level> = [
+  Level {
+    title: "One fault",
+    tip: "One layer leans the wrong way. Point at it with ↑ and ↓, and slide it with s.",
+    target: Crystal("3C", "ABC"),
+    size: 8,
+    scramble: [:slide],
+  },
+  Level {
+    title: "Zinc",
+    tip: "A ◆ marks a layer whose two neighbors match. In zinc, they always do.",
+    target: Crystal("2H", "AB"),
+    size: 9,
+    scramble: [:slide, :slide],
+  },
+  Level {
+    title: "Copper twin",
+    tip: "Select a backward stretch, from end to end, with Space and ↑↓. Flip it with f.",
+    target: Crystal("3C", "ABC"),
+    size: 10,
+    scramble: [:flip],
+  },
+  Level {
+    title: "Lanthanum",
+    tip: "Lift a layer or a run with r, and carry it to where it fits.",
+    target: Crystal("4H", "ABCB"),
+    size: 10,
+    scramble: [:reinsert],
+  },
+  Level {
+    title: "Any other name",
+    tip: "Go by the spacing of the ◆ marks. Letters and starting point don't matter.",
+    target: Crystal("4H", "ABCB"),
+    size: 13,
+    scramble: [:flip, :slide],
+  },
+  Level {
+    title: "Moissanite",
+    tip: "This gem zigzags in threes. Look for the stretches that are already right.",
+    target: Crystal("6H", "ABCACB"),
+    size: 13,
+    scramble: [:reinsert, :flip],
+  },
+  Level {
+    title: "Samarium",
+    tip: "Two steps one way, and one back. From here on, par can often be beaten.",
+    target: Crystal("9R", "ABABCBCAC"),
+    size: 14,
+    scramble: [:flip, :reinsert, :slide],
+    spare_moves: 1,
+  },
+  Level {
+    title: "Four by four",
+    tip: "Four steps each way. One flip can mend two distant faults.",
+    target: Crystal("8H", "ABCABACB"),
+    size: 15,
+    scramble: [:slide, :flip, :reinsert],
+  },
+  Level {
+    title: "Staircase",
+    tip: "Three steps one way, and one back. The stairs may climb to either side.",
+    target: Crystal("12R", "ABCACABCBCAB"),
+    size: 16,
+    scramble: [:flip, :slide, :reinsert, :flip],
+    spare_moves: 1,
+  },
+  Level {
+    title: "Lightning",
+    tip: "Five steps each way. Reinserting never changes how many layers lean left.",
+    target: Crystal("10H", "ABCABCBACB"),
+    size: 17,
+    scramble: [:reinsert, :flip, :slide, :reinsert],
+    spare_moves: 1,
+  },
+  Level {
+    title: "Carborundum",
+    tip: "Three steps, then two. It takes fifteen layers for the letters to repeat.",
+    target: Crystal("15R", "ABCACBCABACABCB"),
+    size: 19,
+    scramble: [:flip, :reinsert, :flip, :reinsert],
+    spare_moves: 1,
+  },
+  Level {
+    title: "The long repeat",
+    tip: "Three steps, then four. This repeat is taller than your whole stack.",
+    target: Crystal("21R", "ABCACBACABCBACBCABACB"),
+    size: 19,
+    scramble: [:flip, :slide, :reinsert, :flip, :reinsert],
+    spare_moves: 1,
+  },
+]
+
+// The length of the shortest solution, for any deal.
+pub fn Level.fewest_moves(self) -> Int { @scramble.size - @spare_moves }
+
+// The same number always gives the same puzzle. `solver` is for this level's target and size.
+pub fn Level.deal(self, solver: Solver, number: Int) -> Puzzle {
+  var rng = random.stream(@size, number)
+  loop {
+    trail = @try_scramble(solver, edit rng)
+    if @is_hard_enough(trail.last(), solver) { return Puzzle(@target, trail) }
+  }
+}
+
+// A scramble may reach a stack from which no move leads further away, and so fall short. And a
+// one-move puzzle is there to teach its move, so a simpler one mustn't solve it.
+fn Level.is_hard_enough(self, start: Stack, solver: Solver) -> Bool {
+  if @scramble is [lesson] and solver.best_move(start)?.kind() != some(lesson) { return false }
+  solver.fewest_moves(start) == @fewest_moves()
+}
+
+fn Level.try_scramble(self, solver: Solver, edit rng: random.Rng) -> Trail {
+  var trail = Trail(@target.grow(@size, start: rng.below(@target.repeat.size)))
+  for done, kind in @scramble {
+    move = rng.choice(moves_toward(min(done + 1, @fewest_moves()), kind, trail, solver))
+      else panic("a level's stack is large enough for each kind of move")
+    trail.push(move)
+  }
+
+  trail
+}
+
+// The moves of this kind that leave the stack as near as they can to this distance from its target.
+// Moves picked blindly would often undo each other.
+fn moves_toward(distance: Int, kind: MoveKind, trail: Trail, solver: Solver) -> List<Move> {
+  var seen = Set.of(trail.stacks.map(visited => visited.offsets))
+  var best = List<Move>(), least_miss = Int.max_value()
+  for move in stack.all_moves(trail.last().size()) {
+    next = trail.last().after(move)
+
+    // Simpler moves come first, so a flip that's only a slide in disguise is never new.
+    is_new = seen.add(next.offsets)
+    if not is_new or move.kind() != kind { continue }
+
+    miss = (solver.fewest_moves(next) - distance).abs()
+    if miss < least_miss { (best, least_miss) = ([], miss) }
+    if miss == least_miss { best.push(move) }
+  }
+
+  best
+}

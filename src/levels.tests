@@ -1,0 +1,33 @@
+test "a level's deals vary, and each is as hard as it's meant to be" {
+  set_time_limit(120s)
+  level = levels[each(0..levels.size)]
+  solver = Solver(level.target, level.size)
+  var starts = Set<List<Int>>()
+  for number in 1..=30 {
+    puzzle = level.deal(solver, number)
+    expect puzzle.start().size() == level.size and puzzle.par() == level.scramble.size
+    expect solver.fewest_moves(puzzle.start()) == puzzle.par() - level.spare_moves
+    expect puzzle.solution.moves.reversed().map(move => move.kind()) == level.scramble
+    starts.add(puzzle.start().offsets)
+  }
+
+  expect starts.size >= 5
+}
+
+test "the puzzles that teach a move can't be solved in par by a simpler one" {
+  level = levels[each(2, 3)]
+  start = level.deal(Solver(level.target, level.size), each(1..=10)).start()
+  first = stack.all_moves(level.size).first_where(move => level.target.matches(start.after(move)))
+  expect first?.kind() == level.scramble[0]
+}
+
+test "a deal's number decides its puzzle" {
+  level = levels[5]
+  solver = Solver(level.target, level.size)
+  expect level.deal(solver, 7) == level.deal(solver, 7)
+}
+
+test "each crystal's name gives the length of its repeat" {
+  target = levels[each(0..levels.size)].target
+  expect target.name.trim_chars(ascii_set("CHR")) == "{target.repeat.size}"
+}
