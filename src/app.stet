@@ -1,9 +1,7 @@
 // The state of the interface, and what the player can do to it.
-import ./crystal { Crystal }
+import ./campaign { Campaign }
 import ./game { Game }
-import ./puzzle { Puzzle }
 import ./stack { Lean, Move, Run, Stack }
-import ./trail { Trail }
 
 pub type Hand =
   | empty
@@ -13,6 +11,7 @@ pub type Hand =
   | carrying(Run)
 
 pub type App {
+  pub readonly campaign: Campaign,
   pub readonly game: Game,
   // The layer that the player is pointing at.
   pub readonly cursor: Size = 1,
@@ -22,10 +21,22 @@ pub type App {
 }
 
 pub fn App.new() -> App {
-  target = Crystal("3C", "ABC")
-  var scramble = Trail(target.grow(8))
-  scramble.push(:slide(4))
-  App { game: Game(Puzzle(target, scramble)) }
+  campaign = Campaign()
+  App { campaign, game: Game(campaign.puzzle()) }
+}
+
+pub fn App.change_level(edit self, by: Int) {
+  @campaign.change_level(by)
+  @begin_puzzle()
+}
+
+pub fn App.deal_again(edit self) {
+  @campaign.deal_again()
+  @begin_puzzle()
+}
+
+fn App.begin_puzzle(edit self) {
+  (@game, @cursor, @hand) = (Game(@campaign.puzzle()), 1, :empty)
 }
 
 pub fn App.clear_notice(edit self) { @notice.clear() }
@@ -90,6 +101,7 @@ pub fn App.drop(edit self) {
 fn App.play(edit self, move: Move) {
   @hand = :empty
   if not @game.play(move) { @notice = "That changes nothing, so it isn't counted." }
+  if @game.is_solved() { @campaign.record_solution(@game.move_count()) }
 }
 
 pub fn App.undo(edit self) {

@@ -5,7 +5,10 @@ import ./app { App }
 
 // The keys to list at the bottom of the screen, with what they do.
 pub fn summary(app: App) -> List<(Str, Str)> {
-  if app.game.is_solved() { return [("u", "undo"), ("x", "restart"), ("q", "quit")] }
+  if app.game.is_solved() {
+    return [("Enter", "next puzzle"), ("x", "try again"), ("d", "new deal"), ("q", "quit")]
+  }
+
   moves: List<(Str, Str)> = [("s", "slide"), ("f", "flip"), ("r", "reinsert")]
   match app.hand {
     :empty => [("↑↓", "layer"), ("Space", "select")] + moves + [("u", "undo"), ("q", "quit")]
@@ -15,7 +18,9 @@ pub fn summary(app: App) -> List<(Str, Str)> {
 }
 
 pub fn handle(edit app: App) {
-  if not app.game.is_solved() {
+  if app.game.is_solved() {
+    on([:enter], edit app, (edit it) => it.change_level(1))
+  } else {
     handle_cursor(edit app)
     if app.hand is :carrying(_) {
       on([:enter, :char('r'), :char(' ')], edit app, App.drop)
@@ -27,6 +32,9 @@ pub fn handle(edit app: App) {
   on([:escape], edit app, App.let_go)
   on([:char('u'), :backspace], edit app, App.undo)
   on([:char('x')], edit app, App.restart)
+  on([:char('n')], edit app, (edit it) => it.change_level(1))
+  on([:char('p')], edit app, (edit it) => it.change_level(-1))
+  on([:char('d')], edit app, App.deal_again)
   if ui.is_pressed(:char('q')) { ui.quit() }
 }
 

@@ -109,8 +109,10 @@ pub const levels: List<Level> = [
   },
 ]
 
+pub fn Level.par(self) -> Size { @scramble.size }
+
 // The length of the shortest solution, for any deal.
-pub fn Level.fewest_moves(self) -> Int { @scramble.size - @spare_moves }
+pub fn Level.fewest_moves(self) -> Int { @par() - @spare_moves }
 
 // The same number always gives the same puzzle. `solver` is for this level's target and size.
 pub fn Level.deal(self, solver: Solver, number: Int) -> Puzzle {

@@ -2,7 +2,9 @@
 import extra/term_ui as ui
 import extra/tui { Run, Style }
 import ./app { App }
+import ./campaign { Stars, max_stars }
 import ./keys
+import ./levels { levels }
 import ./side_view
 
 const board_columns = 80
@@ -50,12 +52,25 @@ fn board(app: App, rows: Size) {
 }
 
 fn heading(app: App) {
-  ui.row(() => {
-    ui.label(" Make {app.game.puzzle.target.name}", style: Style { bold: true })
+  campaign = app.campaign
+  level = campaign.level()
+  deal = if campaign.deal_number > 1 { ", deal {campaign.deal_number}" } else { "" }
+  is_over_par = app.game.move_count() > app.game.puzzle.par()
+  ui.row(gap: 2, padding: (1, 0), () => {
+    ui.label("{campaign.level_index + 1}/{levels.size}", style: Style { dim: true })
+    ui.label("{level.title} ({level.target.name}){deal}", style: Style { bold: true })
+    ui.label(stars(campaign.stars[campaign.level_index]), style: Style { color: :yellow })
     ui.spacer()
-    ui.label("Moves {app.game.move_count()}   Par {app.game.puzzle.par()} ")
+    ui.label("Moves {app.game.move_count()}", style: Style {
+      color: if is_over_par { :red } else { :usual },
+    })
+
+    ui.label("Par {app.game.puzzle.par()}")
+    ui.label("★ {campaign.stars.sum()}/{levels.size * max_stars}", style: Style { dim: true })
   })
 }
+
+fn stars(count: Stars) -> Text { "★".repeat(count) + "☆".repeat(max_stars - count) }
 
 fn stack_panel(app: App) {
   is_solved = app.game.is_solved()
@@ -87,11 +102,25 @@ fn message(app: App) {
   if not app.notice.is_empty() {
     ui.label(" {app.notice}", style: Style { color: :yellow })
   } else if app.game.is_solved() {
-    moves = app.game.move_count().with_noun("move", "moves")
-    ui.label(" Solved in {moves}.", style: Style { color: :green, bold: true })
+    ui.label(" {verdict(app)}", style: Style { color: :green, bold: true })
   } else {
-    ui.label("")
+    ui.label(" {app.campaign.level().tip}")
   }
+}
+
+fn verdict(app: App) -> Text {
+  moves = app.game.move_count()
+  over_par = moves - app.game.puzzle.par()
+  score = match over_par.sign() {
+    0 => "on par"
+    1 => "{over_par} over par"
+    else => "{-over_par} under par"
+  }
+
+  fewest = app.campaign.level().fewest_moves()
+  comment = if moves > fewest { "It can be done in {fewest}." } else { "There's no shorter way!" }
+  earned = stars(app.campaign.stars_for(moves))
+  "{earned} Solved in {moves.with_noun("move", "moves")}, {score}. {comment}"
 }
 
 fn key_summary(app: App) {

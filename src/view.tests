@@ -1,5 +1,6 @@
 // A Session runs the view with no terminal.
 import ./helpers { letters }
+import ./stack { Move }
 
 const up = "\x1b[A"
 const down = "\x1b[B"
@@ -27,11 +28,11 @@ fn stack_after(typed: Str) -> Text {
 }
 
 test "the screen shows the target, the count to beat and the keys" {
-  expect screen_after("").contains(each("Target ABC", "Moves 0   Par 1", "s slide", "▶  1"))
+  expect screen_after("").contains(each("Target ABC", "Moves 0  Par 1", "s slide", "▶  1"))
 }
 
 test "sliding the faulty layer solves the puzzle" {
-  expect screen_after(up.repeat(3) + each("s", right)).contains("Solved in 1 move.")
+  expect screen_after(up.repeat(3) + each("s", right)).contains("Solved in 1 move, on par.")
   expect not screen_after(up.repeat(2) + "s").contains("Solved")
 }
 
@@ -86,8 +87,80 @@ test "undo and restart take moves off the count" {
 }
 
 test "a solved stack stays solved until a move is taken back" {
-  expect screen_after("kkkss").contains("Solved in 1 move.")
-  expect screen_after("kkksu") == screen_after("kkk")
+  expect screen_after("kkkss").contains("Solved in 1 move, on par.")
+  expect screen_after("kkksu").replace("★★★", "☆☆☆").replace("★ 3", "★ 0") == screen_after("kkk")
+}
+
+test "the verdict compares the count with par, and with the shortest solution" {
+  expect screen_after("kkks").contains("★★★ Solved in 1 move, on par. There's no shorter way!")
+  expect screen_after("sskkks").contains("★☆☆ Solved in 3 moves, 2 over par. It can be done in 1.")
+}
+
+test "n and p go round the levels, and Enter goes on only from a solved one" {
+  expect screen_after(each("n", "kkks\r", "nnp")).contains("2/12  Zinc (2H)")
+  expect screen_after(each("\r", "np", "pn", "dnp")) == screen_after("")
+  expect screen_after("p").contains("12/12")
+}
+
+test "d deals the same level again" {
+  expect screen_after("nnnnsd").contains(each("(4H), deal 2", "Moves 0"))
+  expect stack_after("nnnnd") != stack_after("nnnn")
+}
+
+test "a carried run doesn't win until it's dropped, and is left behind by a new puzzle" {
+  expect not screen_after("nnnkkkkk kkrjj").contains("Solved")
+  expect screen_after("nnnkkkkk kkrjj\r").contains("Solved")
+  expect screen_after("nnnkkkkk kkrjjppp") == screen_after("")
+}
+
+fn keys_for(move: Move) -> Text {
+  match move {
+    :slide(layer) => end + up.repeat(layer - 1) + "s"
+    :flip(run) => end + up.repeat(run.low - 1) + " " + up.repeat(run.size() - 1) + "f"
+    :reinsert(run, to) => end
+      + up.repeat(run.low - 1)
+      + " "
+      + up.repeat(run.size() - 1)
+      + "r"
+      + end
+      + up.repeat(to - 1)
+      + "\r"
+  }
+}
+
+// Nothing is cut short, and no layer's letter is outside its panel.
+fn expect_all_in_view(screen: Str, app: App) {
+  expect not screen.contains("…")
+  bonds = screen.count("\u{2571}") + screen.count("\u{2572}")
+  lettered = screen.lines()
+    .filter(line => line.contains("│"))
+    .sum(line => line.count("A") + line.count("B") + line.count("C"))
+  expect bonds == 2 * (app.game.stack().size() - 1) and lettered == 2 * app.game.stack().size()
+}
+
+test "every level can be played to its end in par, at 80 by 24" {
+  set_time_limit(120s)
+  var app = App.new()
+  for _ in levels {
+    var screen = type_keys(edit app, "")
+    for move in copy app.game.puzzle.solution.moves {
+      expect_all_in_view(screen, app)
+      screen = type_keys(edit app, keys_for(move))
+    }
+
+    expect_all_in_view(screen, app)
+    expect screen.contains("on par")
+    _ = type_keys(edit app, "\r")
+  }
+
+  expect app.campaign.stars == [3, 3, 3, 3, 3, 3, 2, 3, 2, 2, 2, 2]
+}
+
+test "the widest zigzag fits in the tallest stack's panel" {
+  var app = App.new()
+  screen = type_keys(edit app, "p" + (each(left, right) + up).repeat(18))
+  expect app.game.stack().offsets[18].abs() == 18
+  expect_all_in_view(screen, app)
 }
 
 test "a window that would hide part of the stack asks to be larger" {
