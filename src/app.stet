@@ -16,7 +16,7 @@ pub type App {
   // The layer that the player is pointing at.
   pub readonly cursor: Size = 1,
   pub readonly hand: Hand = :empty,
-  // Says why the last key did nothing.
+  // A hint, or why the last key did nothing.
   pub readonly notice: Text = "",
 }
 
@@ -102,6 +102,31 @@ fn App.play(edit self, move: Move) {
   @hand = :empty
   if not @game.play(move) { @notice = "That changes nothing, so it isn't counted." }
   if @game.is_solved() { @campaign.record_solution(@game.move_count()) }
+}
+
+// Points at the next move of a shortest solution from here, and leaves it for the player to make.
+pub fn App.hint(edit self) {
+  stack = @game.stack()
+  move = @campaign.solver.best_move(stack) else return
+  @campaign.record_hint()
+  (@hand, @cursor) = match move {
+    :slide(layer) => (Hand.empty, layer)
+    :flip(run) | :reinsert(run, _) => (Hand.selecting(run.high), run.low)
+  }
+
+  remaining = @campaign.solver.fewest_moves(stack).with_noun("move", "moves")
+  @notice = "{remaining} to go. {advice(move)}"
+}
+
+fn advice(move: Move) -> Text {
+  match move {
+    :slide(_) => "Slide this layer with s."
+    :flip(_) => "Flip this run with f."
+    :reinsert(run, to) => {
+      direction = if to > run.low { "up" } else { "down" }
+      "Lift this run with r, carry it {direction} {(to - run.low).abs()} and drop it."
+    }
+  }
 }
 
 pub fn App.undo(edit self) {

@@ -13,6 +13,8 @@ pub type Campaign {
   pub readonly solver: Solver,
   // The best for each level, from any of its deals.
   pub readonly stars: List<Stars>,
+  // Each level's index and deal number for which the player has asked for a hint.
+  hinted: Set<(Int, Int)> = Set(),
 }
 
 pub fn Campaign.new() -> Campaign {
@@ -34,8 +36,13 @@ pub fn Campaign.change_level(edit self, by: Int) {
 
 pub fn Campaign.deal_again(edit self) { @deal_number += 1 }
 
+pub fn Campaign.record_hint(edit self) { @hinted.add((@level_index, @deal_number)) }
+
+pub fn Campaign.was_hinted(self) -> Bool { @hinted.has((@level_index, @deal_number)) }
+
 // One star is for solving a puzzle, two are for meeting par and three are for a shortest solution.
 pub fn Campaign.stars_for(self, moves: Size) -> Stars {
+  if @was_hinted() { return 1 }
   if moves <= @level().fewest_moves() { 3 } else if moves <= @level().par() { 2 } else { 1 }
 }
 

@@ -11,7 +11,7 @@ pub fn summary(app: App) -> List<(Str, Str)> {
 
   moves: List<(Str, Str)> = [("s", "slide"), ("f", "flip"), ("r", "reinsert")]
   match app.hand {
-    :empty => [("↑↓", "layer"), ("Space", "select")] + moves + [("u", "undo"), ("q", "quit")]
+    :empty => [("↑↓", "layer"), ("Space", "select")] + moves + [("u", "undo"), ("h", "hint")]
     :selecting(_) => [("↑↓", "extend the run")] + moves + [("Esc", "let go")]
     :carrying(_) => [("↑↓", "carry the run"), ("Enter", "drop it here"), ("Esc", "put it back")]
   }
@@ -53,6 +53,7 @@ fn handle_moves(edit app: App) {
   on([:right], edit app, (edit it) => it.slide_toward(:right))
   on([:char('f')], edit app, App.flip)
   on([:char('r')], edit app, App.lift)
+  on([:char('h')], edit app, App.hint)
 }
 
 // A notice lasts until the next key that means something.

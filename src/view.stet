@@ -118,7 +118,14 @@ fn verdict(app: App) -> Text {
   }
 
   fewest = app.campaign.level().fewest_moves()
-  comment = if moves > fewest { "It can be done in {fewest}." } else { "There's no shorter way!" }
+  comment = if app.campaign.was_hinted() {
+    "Try a new deal without hints."
+  } else if moves > fewest {
+    "It can be done in {fewest}."
+  } else {
+    "There's no shorter way!"
+  }
+
   earned = stars(app.campaign.stars_for(moves))
   "{earned} Solved in {moves.with_noun("move", "moves")}, {score}. {comment}"
 }

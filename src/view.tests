@@ -113,6 +113,43 @@ test "a carried run doesn't win until it's dropped, and is left behind by a new 
   expect screen_after("nnnkkkkk kkrjjppp") == screen_after("")
 }
 
+test "a hint points at a move without making it, even after a wrong turn" {
+  expect screen_after("h").contains(each("▶  4", "1 move to go. Slide this layer", "Moves 0"))
+  expect screen_after("ksh").contains("2 moves to go.")
+}
+
+test "a hinted deal earns one star, even after a visit to another level" {
+  expect screen_after(each("hs", "hxs", "hnpkkks")).contains("★☆☆ Solved in 1 move, on par.")
+  expect screen_after("nhpkkks").contains("★★★ Solved")
+}
+
+// Does just what the words on the screen say.
+fn keys_for_hint(screen: Str) -> Text {
+  if screen.contains("Slide this layer") { return "s" }
+  if screen.contains("Flip this run") { return "f" }
+  (_, some(rest)) = screen.cut_text("carry it ") else panic("there's no hint")
+  words = rest.words().list()
+  layers = words[1].to_int() else panic("the hint has no distance")
+  "r" + (if words[0] == "up" { up } else { down }).repeat(layers) + "\r"
+}
+
+test "following the hints solves every level in the fewest moves" {
+  set_time_limit(120s)
+  var app = App.new()
+  for level in levels {
+    var screen = ""
+    for _ in 0..level.fewest_moves() {
+      hint = type_keys(edit app, "h")
+      expect_all_in_view(hint, app)
+      screen = type_keys(edit app, keys_for_hint(hint))
+    }
+
+    expect_all_in_view(screen, app)
+    expect screen.contains(if level.spare_moves == 0 { "on par" } else { "1 under par" })
+    _ = type_keys(edit app, "\r")
+  }
+}
+
 fn keys_for(move: Move) -> Text {
   match move {
     :slide(layer) => end + up.repeat(layer - 1) + "s"
