@@ -18,6 +18,7 @@ pub type App {
   pub readonly hand: Hand = :empty,
   // A hint, or why the last key did nothing.
   pub readonly notice: Text = "",
+  pub readonly is_help_open: Bool = false,
 }
 
 pub fn App.new() -> App {
@@ -38,6 +39,8 @@ pub fn App.deal_again(edit self) {
 fn App.begin_puzzle(edit self) {
   (@game, @cursor, @hand) = (Game(@campaign.puzzle()), 1, :empty)
 }
+
+pub fn App.toggle_help(edit self) { @is_help_open = not @is_help_open }
 
 pub fn App.clear_notice(edit self) { @notice.clear() }
 

@@ -5,19 +5,26 @@ import ./app { App }
 
 // The keys to list at the bottom of the screen, with what they do.
 pub fn summary(app: App) -> List<(Str, Str)> {
+  if app.is_help_open { return [("Esc", "back to the puzzle"), ("q", "quit")] }
   if app.game.is_solved() {
     return [("Enter", "next puzzle"), ("x", "try again"), ("d", "new deal"), ("q", "quit")]
   }
 
   moves: List<(Str, Str)> = [("s", "slide"), ("f", "flip"), ("r", "reinsert")]
   match app.hand {
-    :empty => [("↑↓", "layer"), ("Space", "select")] + moves + [("u", "undo"), ("h", "hint")]
+    :empty =>
+      [("↑↓", "layer"), ("Space", "select")] + moves + [("u", "undo"), ("?", "help"), ("q", "quit")]
     :selecting(_) => [("↑↓", "extend the run")] + moves + [("Esc", "let go")]
     :carrying(_) => [("↑↓", "carry the run"), ("Enter", "drop it here"), ("Esc", "put it back")]
   }
 }
 
 pub fn handle(edit app: App) {
+  if ui.is_pressed(:char('q')) { ui.quit() }
+  if app.is_help_open {
+    return on([:escape, :enter, :char('?')], edit app, App.toggle_help)
+  }
+
   if app.game.is_solved() {
     on([:enter], edit app, (edit it) => it.change_level(1))
   } else {
@@ -35,7 +42,7 @@ pub fn handle(edit app: App) {
   on([:char('n')], edit app, (edit it) => it.change_level(1))
   on([:char('p')], edit app, (edit it) => it.change_level(-1))
   on([:char('d')], edit app, App.deal_again)
-  if ui.is_pressed(:char('q')) { ui.quit() }
+  on([:char('?')], edit app, App.toggle_help)
 }
 
 fn handle_cursor(edit app: App) {

@@ -3,6 +3,7 @@ import extra/term_ui as ui
 import extra/tui { Run, Style }
 import ./app { App }
 import ./campaign { Stars, max_stars }
+import ./help
 import ./keys
 import ./levels { levels }
 import ./side_view
@@ -16,14 +17,22 @@ const rows_around_layers = 5
 pub fn show(edit app: App) {
   ui.with_size((columns, rows) => {
     layers = app.game.stack().size()
-    needed_rows = layers + rows_around_layers
+    needed_rows = if app.is_help_open { help.rows } else { layers + rows_around_layers }
     if columns < board_columns or rows < needed_rows {
       return ui.text(
         "Make the window at least {board_columns} by {needed_rows}, or press q to quit."
       )
     }
 
-    centered(() => board(app, side_view.rows_for(layers, rows - rows_around_layers)))
+    centered(() => {
+      if app.is_help_open {
+        help.page()
+      } else {
+        board(app, side_view.rows_for(layers, rows - rows_around_layers))
+      }
+
+      key_summary(app)
+    })
   })
 
   keys.handle(edit app)
@@ -48,7 +57,6 @@ fn board(app: App, rows: Size) {
   })
 
   message(app)
-  key_summary(app)
 }
 
 fn heading(app: App) {

@@ -200,6 +200,58 @@ test "the widest zigzag fits in the tallest stack's panel" {
   expect_all_in_view(screen, app)
 }
 
+test "the help fits the window, and keys don't reach the puzzle behind it" {
+  expect screen_after("?")
+    .contains(each("two neighbors", "in the fewest moves", "back to the puzzle"))
+  var app = App.new()
+  expect type_keys(edit app, "?", (80, help.rows - 1)).contains("at least 80 by 22")
+  screen = type_keys(edit app, "", (80, help.rows))
+  expect screen.contains("back to the puzzle") and not screen.contains("…")
+  expect screen_after("k k?skn" + each("?", "\r", escape)) == screen_after("k k")
+}
+
+// Small levels are enough here, and a large one takes a moment to deal.
+test "no keys break the stack, the count or the screen" (level: u8, choices: List<u8>) {
+  set_time_limit(120s)
+  keys = [
+    up,
+    up,
+    down,
+    left,
+    right,
+    home,
+    end,
+    " ",
+    " ",
+    "s",
+    "f",
+    "r",
+    "r",
+    "\r",
+    escape,
+    "u",
+    "x",
+    "h",
+    "d",
+    "?",
+  ]
+  var app = App.new()
+  app.change_level(level % 7)
+  for choice in choices.first_items(60) {
+    (before, count) = (copy app.game.stack(), app.game.move_count())
+    key = keys[choice % keys.size]
+    was_solved = app.game.is_solved()
+    screen = type_keys(edit app, key)
+    word = letters(app.shown_stack())
+    expect not ["AA", "BB", "CC"].any(pair => word.contains(pair))
+    expect 1 <= app.run().low and app.run().high < word.size
+    if not app.is_help_open { expect_all_in_view(screen, app) }
+    if not ["u", "x", "d"].has(key) and not was_solved {
+      expect app.game.move_count() == count + if app.game.stack() == before { 0 } else { 1 }
+    }
+  }
+}
+
 test "a window that would hide part of the stack asks to be larger" {
   var app = App.new()
   expect type_keys(edit app, "", each((79, 24), (80, 12))).contains("at least 80 by 13")
