@@ -123,10 +123,16 @@ pub fn Level.deal(self, solver: Solver, number: Int) -> Puzzle {
   }
 }
 
-// A scramble may reach a stack from which no move leads further away, and so fall short. And a
-// one-move puzzle is there to teach its move, so a simpler one mustn't solve it.
 fn Level.is_hard_enough(self, start: Stack, solver: Solver) -> Bool {
+  // A one-move puzzle is there to teach its move, so a simpler one mustn't solve it.
   if @scramble is [lesson] and solver.best_move(start)?.kind() != some(lesson) { return false }
+
+  // Once the player has other moves, sliding each faulty layer in turn mustn't be enough for par.
+  if @scramble.any(kind => kind != :slide) and solver.fewest_slides(start) <= @par() {
+    return false
+  }
+
+  // A scramble may reach a stack from which no move leads further away, and so fall short.
   solver.fewest_moves(start) == @fewest_moves()
 }
 

@@ -8,6 +8,8 @@ test "a level's deals vary, and each is as hard as it's meant to be" {
     expect puzzle.start().size() == level.size and puzzle.par() == level.scramble.size
     expect solver.fewest_moves(puzzle.start()) == puzzle.par() - level.spare_moves
     expect puzzle.solution.moves.reversed().map(move => move.kind()) == level.scramble
+    expect level.scramble.all(kind => kind == :slide)
+      or solver.fewest_slides(puzzle.start()) > puzzle.par()
     starts.add(puzzle.start().offsets)
   }
 

@@ -8,16 +8,18 @@ pub type StackSize = Int where 2 <= it <= 19
 
 const unreached: u8 = 255
 
-// The distances are indexed by `pack`.
-pub type Solver { size: StackSize, distances: List<u8> }
+// `solved` holds packed stacks, and `distances` is indexed by them.
+pub type Solver { size: StackSize, solved: List<Int>, distances: List<u8> }
 
 pub fn Solver.new(target: Crystal, size: StackSize) -> Solver {
-  var distances = List.filled(1 << (size - 1), unreached)
+  var solved = List<Int>()
   for start in 0..target.repeat.size {
     bits = pack(target.grow(size, start))
-    distances[bits] = 0
-    distances[bits ^ mask(size - 1)] = 0  // Swapping two letters makes the mirror image.
+    solved.extend([bits, bits ^ mask(size - 1)])  // Swapping two letters makes the mirror image.
   }
+
+  var distances = List.filled(1 << (size - 1), unreached)
+  for bits in solved { distances[bits] = 0 }
 
   // Carrying a run down is the same as carrying up the layers that it passes.
   moves = stack.all_moves(size).filter(move => not (move is :reinsert(run, to) and to < run.low))
@@ -27,13 +29,21 @@ pub fn Solver.new(target: Crystal, size: StackSize) -> Solver {
     distance += 1
   }
 
-  Solver { size, distances }
+  Solver { size, solved, distances }
 }
 
 pub fn Solver.fewest_moves(self, from: Stack) -> Size {
   require from.size() == @size
 
   @distances[pack(from)]
+}
+
+// Each slide changes one lean, so slides alone can solve any stack.
+pub fn Solver.fewest_slides(self, from: Stack) -> Int {
+  require from.size() == @size
+
+  bits = pack(from)
+  @solved.map(goal => u32(goal ^ bits).count_ones()).min() else panic("a repeat has layers")
 }
 
 // The simplest move that begins a shortest solution, or none if the stack is solved.

@@ -55,3 +55,10 @@ test "the best move is the simplest that gets closer" {
   expect solver.best_move(stack_of("ABCACABC")) == :slide(4)
   expect solver.best_move(stack_of("ABCABCAB")) is none
 }
+
+test "slides are counted to the nearest perfect stack, which may be a mirror image" {
+  solver = Solver(Crystal("3C", "ABC"), 8)
+  expect solver.fewest_slides(stack_of("ABCABCAB")) == 0
+  expect solver.fewest_slides(stack_of("ABCABACB")) == 3
+  expect solver.fewest_slides(stack_of("ABCBACBA")) == 2
+}
