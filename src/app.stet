@@ -1,6 +1,7 @@
 // The state of the interface, and what the player can do to it.
 import ./campaign { Campaign }
 import ./game { Game }
+import ./glide { Glide }
 import ./stack { Lean, Move, Run, Stack }
 
 pub type Hand =
@@ -19,6 +20,7 @@ pub type App {
   // A hint, or why the last key did nothing.
   pub readonly notice: Text = "",
   pub readonly is_help_open: Bool = false,
+  pub readonly glide: Glide? = none,
 }
 
 pub fn App.new() -> App {
@@ -42,7 +44,19 @@ fn App.begin_puzzle(edit self) {
 
 pub fn App.toggle_help(edit self) { @is_help_open = not @is_help_open }
 
-pub fn App.clear_notice(edit self) { @notice.clear() }
+// Does what a key asks. A notice lasts until then.
+pub fn App.act(edit self, action: fn(edit App)) {
+  (from, puzzle) = (@shown_stack(), copy @game.puzzle)
+  @notice.clear()
+  action(edit self)
+  if @game.puzzle != puzzle {
+    @glide = none
+  } else if @shown_stack() != from {
+    @glide = Glide(from)
+  }
+}
+
+pub fn App.advance_glide(edit self) { @glide = @glide?.next() }
 
 // The layers that a move would work on.
 pub fn App.run(self) -> Run {

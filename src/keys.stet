@@ -63,12 +63,8 @@ fn handle_moves(edit app: App) {
   on([:char('h')], edit app, App.hint)
 }
 
-// A notice lasts until the next key that means something.
 fn on(keys: [Key], edit app: App, action: fn(edit App)) {
   for key in keys {
-    if ui.is_pressed(key) {
-      app.clear_notice()
-      action(edit app)
-    }
+    if ui.is_pressed(key) { app.act(action) }
   }
 }

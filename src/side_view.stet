@@ -1,6 +1,7 @@
 // Draws a stack from the side. Each layer is a row of atoms, and one atom of each is lettered and
 // joined to the one below, which makes the zigzag.
 import extra/tui { Color, Frame, Style }
+import ./glide { Glide }
 import ./stack { Lean, Position, Run, Stack }
 
 const columns_per_step = 2
@@ -31,6 +32,7 @@ pub data Scene {
   centered_on: Stack,
   cursor: Size? = none,
   held: Run? = none,
+  glide: Glide? = none,
 }
 
 // How many of the available rows to use. Bonds get rows of their own if there's room for that.
@@ -42,20 +44,33 @@ pub fn rows_for(layers: Size, available: Int) -> Size {
 pub fn draw(edit frame: Frame, scene: Scene) {
   stack = scene.stack
   rows_per_layer = if rows_for(stack.size(), frame.rows) > stack.size() { 2 } else { 1 }
-  for layer, column in zigzag_columns(stack, scene.centered_on, frame.columns) {
+  columns = scene.columns(frame.columns)
+  for layer, column in columns {
     row = frame.rows - 1 - layer * rows_per_layer
     draw_number(edit frame, scene, layer, row)
     is_held = scene.held is some(run) and run.has(layer)
     draw_atoms(edit frame, stack.position(layer), is_held, column, row)
     if stack.is_marked(layer) { frame.put(frame.columns - 2, row, mark, mark_style) }
     if layer > 0 {
-      lean = stack.lean(layer)
-      frame.put(column - lean.step, row + rows_per_layer - 1, bond(lean), Style {})
+      // In a glide, a layer may be directly over the one below, and then it leans neither way.
+      shift = column - columns[layer - 1]
+      lean = if shift > 0 { Lean.right } else { Lean.left }
+      if shift != 0 {
+        frame.put(column - lean.step, row + rows_per_layer - 1, bond(lean), Style {})
+      }
     }
   }
 }
 
-// The column of each layer's letter. The view pans only as far as it must to keep them all in
+// The column of each layer's letter in this frame.
+fn Scene.columns(self, width: Size) -> List<Int> {
+  ends = zigzag_columns(@stack, @centered_on, width)
+  glide = @glide else return ends
+  starts = zigzag_columns(glide.from, @centered_on, width)
+  List.filled_by(ends.size, layer => glide.column(starts[layer], ends[layer]))
+}
+
+// The columns for a stack at rest. The view pans only as far as it must to keep them all in
 // sight.
 fn zigzag_columns(stack: Stack, centered_on: Stack, width: Size) -> List<Int> {
   (first, last) = (left_margin, width - right_margin - 1)

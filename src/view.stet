@@ -3,6 +3,7 @@ import extra/term_ui as ui
 import extra/tui { Run, Style }
 import ./app { App }
 import ./campaign { Stars, max_stars }
+import ./glide
 import ./help
 import ./keys
 import ./levels { levels }
@@ -36,6 +37,7 @@ pub fn show(edit app: App) {
   })
 
   keys.handle(edit app)
+  if app.glide is not none and ui.every("glide", glide.frame_time) { app.advance_glide() }
 }
 
 fn centered(children: fn()) {
@@ -87,6 +89,7 @@ fn stack_panel(app: App) {
     centered_on: app.game.puzzle.start(),
     cursor: if is_solved { none } else { some(app.cursor) },
     held: if app.hand is :empty { none } else { some(app.run()) },
+    glide: app.glide,
   }
 
   border = Style { color: if is_solved { :green } else { :usual } }

@@ -10,10 +10,21 @@ const home = "\x1b[H"
 const end = "\x1b[F"
 const escape = "\x1b"
 
+fn render(edit session: ui.Session, edit app: App) -> Text {
+  session.render((edit provider) => with ui.View = edit provider { show(edit app) }).text()
+}
+
+// Returns the screen once the layers have come to rest.
 fn type_keys(edit app: App, typed: Str, size: (Int, Int) = (80, 24)) -> Text {
   var session = ui.Session.new(size)
   session.send_keys(typed)
-  session.render((edit provider) => with ui.View = edit provider { show(edit app) }).text()
+  var screen = render(edit session, edit app)
+  while session.next_timeout() is some(wait) {
+    session.advance(wait)
+    screen = render(edit session, edit app)
+  }
+
+  screen
 }
 
 fn screen_after(typed: Str) -> Text {
@@ -251,6 +262,28 @@ test "no keys break the stack, the count or the screen" (level: u8, choices: Lis
     }
   }
 }
+
+test "the layers above a slide glide together, and those below stay still" {
+  var app = App.new(), session = ui.Session.new((80, 24))
+  session.send_keys("kkks")
+  var seen = Set<(Int, Int, Int)>()
+  for _ in 0..10 {
+    screen = render(edit session, edit app)
+    seen.add((letter_column(screen, 3), letter_column(screen, 4), letter_column(screen, 7)))
+    session.advance(glide.frame_time)
+  }
+
+  expect seen.size == 4 and app.glide is none
+  expect seen.all(((third, fourth, top)) => third == seen.keys()[0].0 and top == fourth + 6)
+}
+
+fn letter_column(screen: Str, layer: Int) -> Int {
+  line =
+    screen.lines().first_where(line => line.contains("││   {layer} ")) else panic("no such layer")
+  line.char_list().find_where(char => char is 'A'..='C') else panic("it has no letter")
+}
+
+test "a new puzzle ends a glide" { expect screen_after("sn") == screen_after("n") }
 
 test "a window that would hide part of the stack asks to be larger" {
   var app = App.new()
