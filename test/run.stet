@@ -31,6 +31,10 @@ fn main() {
   wait_for(terminal, edit screen, "Moves 0")
   terminal.add("kkks".bytes)
   wait_for(terminal, edit screen, "Solved in 1 move")
+
+  // The last level has the tallest stack, and takes the longest to deal.
+  terminal.add("ph".bytes)
+  wait_for(terminal, edit screen, "4 moves to go")
   terminal.add("q".bytes)
 
   // Read to the end, since it can't end while the terminal's buffer is full.
