@@ -22,3 +22,17 @@
 5. Every puzzle starts with a fault, and can be solved in its stated number of moves.
 6. A layer is marked exactly when its two neighbors match.
 7. My move count is the number of moves that led to the stack that I see.
+
+## Other rules
+- A move that leaves the stack as it was isn't counted, and nor is one that's been undone.
+- A carried run is only a preview. It can't win until it's dropped, and undo, restart or a change of
+  puzzle puts it back.
+- A solved stack takes no more moves until the player undoes one or restarts.
+- A level and a deal number always give the same puzzle. Changing level abandons the attempt and
+  goes back to deal 1, and the first level follows the last.
+- A level keeps the best stars from any of its deals. A hinted deal stays hinted until the program
+  ends.
+- Every deal of a level has the same par, and the same length of shortest solution.
+- From the third level on, slides alone can't meet par.
+- The top layer and the seed have only one neighbor, so they're never marked.
+- A window that's too small for the whole stack or the help shows the size that it needs instead.
