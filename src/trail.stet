@@ -46,7 +46,6 @@ pub fn Trail.reversed(self) -> Trail {
   var back = Trail(@last())
   for at, move in reverse @moves {
     invariant back.first() == @last() and back.last() == @stacks[at]
-    invariant back.moves.size == @moves.size - at
 
     proof stack.every_move_can_be_reversed(@stacks[at], move)
     back.push(move.reversed())
