@@ -1,16 +1,7 @@
 # Notes
 
 ## Open questions about the spec
-- **What does the top of a run mean for a slide?** Everything above is carried along, so a slide
-  depends only on the run's lowest layer. That layer has just one other place to go.
-- **Where do flipped and reinserted layers land?** The spec only says that touching layers differ.
-  Here each layer leans left or right of the one below it. A flip keeps the leans at both ends of
-  the run, and a reinserted run keeps all of its own. So no move can cause a clash, and each can be
-  reversed.
-- **Can the bottom layer move?** Not here. It's a fixed seed at A, since sliding it would only
-  rename the letters. It does count when the stack is compared with the target.
-- **Should progress be saved?** The spec doesn't ask for it, so the game touches no file, and every
-  puzzle is open from the start.
+None.
 
 ## Rules that must always hold
 1. Two touching layers never share a position.
@@ -24,6 +15,11 @@
 7. My move count is the number of moves that led to the stack that I see.
 
 ## Other rules
+- A slide depends only on the run's lowest layer, which has just one other place to go.
+- Each layer leans left or right of the one below it. A flip keeps the leans at both ends of the
+  run, and a reinserted run keeps all of its own.
+- The bottom layer is a fixed seed at A. It counts when the stack is compared with the target.
+- Nothing is saved between runs, and every level is open from the start.
 - A move that leaves the stack as it was isn't counted, and nor is one that's been undone.
 - A carried run is only a preview. It can't win until it's dropped, and undo, restart or a change of
   puzzle puts it back.
