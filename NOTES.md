@@ -10,9 +10,10 @@ None.
 3. I can take back any move, and get exactly the stack that I had.
 4. I win exactly when my stack is the target, wherever its repeat starts and whatever its letters
    are called.
-5. Every puzzle starts with a fault, and can be solved in its stated number of moves.
+5. Every deal starts with a fault, and can be solved in its par.
 6. A layer is marked exactly when its two neighbors match.
 7. My move count is the number of moves that led to the stack that I see.
+8. A level and a deal number always give the same puzzle, whatever I did before.
 
 ## Other rules
 - A slide depends only on the run's lowest layer, which has just one other place to go.
@@ -24,8 +25,7 @@ None.
 - A carried run is only a preview. It can't win until it's dropped, and undo, restart or a change of
   puzzle puts it back.
 - A solved stack takes no more moves until the player undoes one or restarts.
-- A level and a deal number always give the same puzzle. Changing level abandons the attempt and
-  goes back to deal 1, and the first level follows the last.
+- Changing level abandons the attempt and goes back to deal 1, and the first level follows the last.
 - A level keeps the best stars from any of its deals. A hinted deal stays hinted until the program
   ends.
 - Every deal of a level has the same par, and the same length of shortest solution.

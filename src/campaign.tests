@@ -1,3 +1,5 @@
+import ./helpers { letters }
+
 test "stars are for solving, for meeting par and for the fewest moves" {
   var campaign = Campaign()
   expect [1, 2, 50].map(moves => campaign.stars_for(moves)) == [3, 1, 1]
@@ -12,4 +14,49 @@ test "a worse attempt takes no stars away, and other levels get none" {
   campaign.deal_again()
   campaign.record_solution(9)
   expect campaign.stars[1] == 3 and campaign.stars.sum() == 3
+}
+
+fn first_deal(level_number: Int) -> Text {
+  var campaign = Campaign()
+  campaign.change_level(level_number - 1)
+  letters(campaign.puzzle().start())
+}
+
+test first_deal {
+  1  => "ABCACABC"
+  2  => "ACBCABABA"
+  3  => "ABCBACBACB"
+  4  => "ACABCBACAC"
+  5  => "ABABCABCACBCA"
+  6  => "ACABABCACABCB"
+  7  => "ABCBCBCBABACBC"
+  8  => "ACACACABCBABACB"
+  9  => "ACBCABCBABCBABCA"
+  10 => "ACBCBCBACBCBCACBA"
+  11 => "ABACBACBACBCBCACBAC"
+  12 => "ABCBCBCBCBCACBCBACA"
+}
+
+type Step = deal(times: Presses) | go_to(SmallLevel) | hint | solve
+type Presses = Int where 1 <= it <= 8
+
+// Small levels have the fewest stacks, so their deals are the likeliest to affect each other.
+type SmallLevel = Int where 0 <= it < 4
+
+test "a level and a deal number give the same puzzle, whatever came before" (steps: List<Step>) {
+  set_time_limit(120s)
+  var campaign = Campaign()
+  for step in steps {
+    match step {
+      :deal(times) => for _ in 0..times { campaign.deal_again() }
+      :go_to(index) => campaign.change_level(index - campaign.level_index)
+      :hint => campaign.record_hint()
+      :solve => campaign.record_solution(campaign.level().par())
+    }
+
+    var fresh = Campaign()
+    if campaign.level_index > 0 { fresh.change_level(campaign.level_index) }
+    for _ in 1..campaign.deal_number { fresh.deal_again() }
+    expect campaign.puzzle() == fresh.puzzle()
+  }
 }

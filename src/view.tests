@@ -118,6 +118,11 @@ test "d deals the same level again" {
   expect stack_after("nnnnd") != stack_after("nnnn")
 }
 
+test "a deal is the same after a move and a visit to another level" {
+  expect screen_after("ddsnpdd").contains("(3C), deal 3")
+  expect stack_after("ddsnpdd") == stack_after("dd")
+}
+
 test "a carried run doesn't win until it's dropped, and is left behind by a new puzzle" {
   expect not screen_after("nnnkkkkk kkrjj").contains("Solved")
   expect screen_after("nnnkkkkk kkrjj\r").contains("Solved")
