@@ -13,3 +13,8 @@ pub fn stack_of(word: Str) -> Stack {
 pub fn letters(stack: Stack) -> Text {
   List.filled_by(stack.size(), layer => stack.position(layer).letter).join("")
 }
+
+// The mirror image has B and C exchanged.
+pub fn with_mirror_image(word: Str) -> List<Text> {
+  [word, word.replace("B", "_").replace("C", "B").replace("_", "C")]
+}

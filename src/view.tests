@@ -1,5 +1,5 @@
 // A Session runs the view with no terminal.
-import ./helpers { letters }
+import ./helpers { letters, stack_of, with_mirror_image }
 import ./stack { Move }
 
 const up = "\x1b[A"
@@ -116,6 +116,38 @@ test "n and p go round the levels, and Enter goes on only from a solved one" {
 test "d deals the same level again" {
   expect screen_after("nnnnsd").contains(each("(4H), deal 2", "Moves 0"))
   expect stack_after("nnnnd") != stack_after("nnnn")
+}
+
+test "the deal after a hinted one is neither the same stack nor its mirror image" {
+  expect screen_after("hsd").contains(each("(3C), deal 2", "Moves 0  Par 1"))
+  expect stack_after("hsd") != each("ABCACABC", "ACBABACB")
+}
+
+test "the first five deals have their wrong lean at five layers, and one slide solves each" {
+  var faulty_layers = Set<Int>()
+  for presses in 0..5 {
+    typed = "d".repeat(presses)
+    start = stack_of(stack_after(typed))
+    leans = List.filled_by(start.size() - 1, below => start.lean(below + 1))
+    below = leans.find_where(lean => leans.count(other => other == lean) == 1)
+      else panic("no layer leans against all the others")
+    expect screen_after(typed + up.repeat(below) + "s").contains("★★★ Solved in 1 move")
+    faulty_layers.add(below + 1)
+  }
+
+  expect faulty_layers.size == 5
+}
+
+test "deal 500 is none of the four before it" {
+  var app = App.new(), earlier = List<Text>()
+  var screen = type_keys(edit app, "d".repeat(495))
+  for _ in 496..500 {
+    earlier += with_mirror_image(letters(app.shown_stack()))
+    screen = type_keys(edit app, "d")
+  }
+
+  expect screen.contains("(3C), deal 500") and screen.contains("Moves 0  Par 1")
+  expect not earlier.has(letters(app.shown_stack()))
 }
 
 test "a deal is the same after a move and a visit to another level" {
