@@ -14,6 +14,8 @@ None.
 6. A layer is marked exactly when its two neighbors match.
 7. My move count is the number of moves that led to the stack that I see.
 8. A level and a deal number always give the same puzzle, whatever I did before.
+9. A new deal is never one of the four before it, or the mirror image of one, which is the same
+   stack with B and C exchanged.
 
 ## Other rules
 - A slide depends only on the run's lowest layer, which has just one other place to go.

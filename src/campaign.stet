@@ -2,6 +2,7 @@
 import ./levels { Level, levels }
 import ./puzzle { Puzzle }
 import ./solver { Solver }
+import ./stack { look_alike }
 
 pub const max_stars = 3
 
@@ -11,30 +12,52 @@ pub type Campaign {
   pub readonly level_index: Size,
   pub readonly deal_number: Int = 1,
   pub readonly solver: Solver,
+  // This level's latest deals, ending with the one that's being played.
+  recent_deals: List<Puzzle>,
   // The best for each level, from any of its deals.
   pub readonly stars: List<Stars>,
   // Each level's index and deal number for which the player has asked for a hint.
   hinted: Set<(Int, Int)> = Set(),
 }
+  // Any five deals in a row start from five different stacks.
+  claim @deal_number >= 1 and @recent_deals.size == min(@deal_number, 5)
+  claim every later in 0..@recent_deals.size {
+    every earlier in 0..later {
+      not look_alike(@recent_deals[later].start(), @recent_deals[earlier].start())
+    }
+  }
+  claim every method except [change_level, deal_again] { @recent_deals == old @recent_deals }
 
 pub fn Campaign.new() -> Campaign {
-  Campaign { level_index: 0, solver: solver_for(levels[0]), stars: List.filled(levels.size, 0) }
+  solver = solver_for(levels[0])
+  first = levels[0].deal(solver, 1)
+  Campaign { level_index: 0, solver, recent_deals: [first], stars: List.filled(levels.size, 0) }
 }
 
 fn solver_for(level: Level) -> Solver { Solver(level.target, level.size) }
 
 pub fn Campaign.level(self) -> read Level { levels[@level_index] }
 
-pub fn Campaign.puzzle(self) -> Puzzle { @level().deal(@solver, @deal_number) }
+pub fn Campaign.puzzle(self) -> read Puzzle { @recent_deals[@recent_deals.size - 1] }
 
 // The first level comes after the last.
 pub fn Campaign.change_level(edit self, by: Int) {
+  claim @deal_number == 1
+
   @level_index = (@level_index + by).floor_mod(levels.size)
-  @deal_number = 1
   @solver = solver_for(@level())
+  @recent_deals = [@level().deal(@solver, 1)]
+  @deal_number = 1
 }
 
-pub fn Campaign.deal_again(edit self) { @deal_number += 1 }
+pub fn Campaign.deal_again(edit self) {
+  claim @deal_number == old @deal_number + 1
+  claim @recent_deals == (old @recent_deals).last_items(4) + [@puzzle()]
+
+  earlier = @recent_deals.last_items(4)
+  @recent_deals = earlier + [@level().deal(@solver, @deal_number + 1)]
+  @deal_number += 1
+}
 
 pub fn Campaign.record_hint(edit self) { @hinted.add((@level_index, @deal_number)) }
 

@@ -1,4 +1,4 @@
-import ./helpers { letters }
+import ./helpers { letters, with_mirror_image }
 
 test "stars are for solving, for meeting par and for the fewest moves" {
   var campaign = Campaign()
@@ -35,6 +35,21 @@ test first_deal {
   10 => "ACBCBCBACBCBCACBA"
   11 => "ABACBACBACBCBCACBAC"
   12 => "ABCBCBCBCBCACBCBACA"
+}
+
+test "on every level, no deal is one of the four before it, or the mirror image of one" {
+  set_time_limit(120s)
+  var campaign = Campaign(), starts = List<Text>()
+  campaign.change_level(each(0..levels.size))
+  for _ in 1..=40 {
+    start = letters(campaign.puzzle().start())
+    expect not starts.last_items(4).flat_map(word => with_mirror_image(word)).has(start)
+    expect campaign.puzzle().par() == [1, 2, 1, 1, 2, 2, 3, 3, 4, 4, 4, 5][campaign.level_index]
+    expect campaign.solver.fewest_moves(campaign.puzzle().start())
+      == campaign.level().fewest_moves()
+    starts.push(start)
+    campaign.deal_again()
+  }
 }
 
 type Step = deal(times: Presses) | go_to(SmallLevel) | hint | solve

@@ -58,3 +58,14 @@ pub fn Stack.is_marked(self, layer: Int) -> Bool {
 
   0 < layer < @size() - 1 and @lean(layer) != @lean(layer + 1)
 }
+
+// The stacks spell the same letters, or are mirror images, with B and C exchanged.
+pub spec fn look_alike(one: Stack, other: Stack) -> Bool {
+  if one.size() != other.size() { return false }
+  are_same = every layer in 0..one.size() { one.position(layer) == other.position(layer) }
+  are_mirrored = every layer in 0..one.size() {
+    (one.position(layer), other.position(layer)) is (:a, :a) | (:b, :c) | (:c, :b)
+  }
+
+  are_same or are_mirrored
+}
