@@ -30,6 +30,8 @@ None.
 - Changing level abandons the attempt and goes back to deal 1, and the first level follows the last.
 - A level keeps the best stars from any of its deals. A hinted deal stays hinted until the program
   ends.
+- `d` never runs out, and is as quick at a late deal as at an early one. A stack may come back five
+  or more deals later, and a hint counts only against the deal in which it was asked for.
 - Every deal of a level has the same par, and the same length of shortest solution.
 - From the third level on, slides alone can't meet par.
 - The top layer and the seed have only one neighbor, so they're never marked.

@@ -43,6 +43,8 @@ These hold for stacks of any size.
   some renaming of the letters.
 - Every puzzle has a solution of exactly par legal moves. This rests on its scramble starting from a
   perfect stack and ending at a faulty one, which is checked each time a puzzle is dealt.
+- On a level, any five deals in a row start from five different stacks, and none is the mirror image
+  of another. Dealing checks each scramble for that, and tries again until one passes.
 - A layer is marked exactly when its two neighbors match.
 - The moves that are counted lead from the puzzle's stack to yours.
 
@@ -50,7 +52,9 @@ These hold for stacks of any size.
 - What each move does to the layers inside its run, against a plain model.
 - The shortest solutions behind hints and stars: at every stack for four small sizes, and at a
   sample of the largest.
-- That dealing finds a scramble as hard as its level asks, for 30 deals of each level.
+- That dealing finds a new scramble as hard as its level asks, for 30 deals of each level, and still
+  finds one at deal 500 of the smallest.
+- That a level and a deal number always give the same puzzle, whatever you did before.
 - The keys, the drawing and the stars, and so that the screen shows what the proved rules say. The
   tests play every level to its end, and press keys in random orders.
 

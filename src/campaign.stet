@@ -55,7 +55,7 @@ pub fn Campaign.deal_again(edit self) {
   claim @recent_deals == (old @recent_deals).last_items(4) + [@puzzle()]
 
   earlier = @recent_deals.last_items(4)
-  @recent_deals = earlier + [@level().deal(@solver, @deal_number + 1)]
+  @recent_deals = earlier + [@level().deal(@solver, @deal_number + 1, earlier)]
   @deal_number += 1
 }
 

@@ -3,7 +3,7 @@ import random
 import ./crystal { Crystal }
 import ./puzzle { Puzzle }
 import ./solver { Solver, StackSize }
-import ./stack { Move, MoveKind, Stack }
+import ./stack { Move, MoveKind, Stack, look_alike }
 import ./trail { Trail }
 
 pub data Level {
@@ -114,11 +114,16 @@ pub fn Level.par(self) -> Size { @scramble.size }
 // The length of the shortest solution, for any deal.
 pub fn Level.fewest_moves(self) -> Int { @par() - @spare_moves }
 
-// The same number always gives the same puzzle. `solver` is for this level's target and size.
-pub fn Level.deal(self, solver: Solver, number: Int) -> Puzzle {
+// The same number, after the same earlier deals, always gives the same puzzle. `solver` is for this
+// level's target and size. The level needs more stacks than there are in `earlier`, or this may
+// never end.
+pub fn Level.deal(self, solver: Solver, number: Int, earlier: [Puzzle] = []) -> Puzzle {
+  claim every other in earlier { not look_alike(result.start(), other.start()) }
+
   var rng = random.stream(@size, number)
   loop {
     trail = @try_scramble(solver, edit rng)
+    if earlier.any(other => trail.last().has_same_marks(other.start())) { continue }
     if @is_hard_enough(trail.last(), solver) { return Puzzle(@target, trail) }
   }
 }

@@ -2,15 +2,16 @@ test "a level's deals vary, and each is as hard as it's meant to be" {
   set_time_limit(120s)
   level = levels[each(0..levels.size)]
   solver = Solver(level.target, level.size)
-  var starts = Set<List<Int>>()
+  var starts = Set<List<Int>>(), dealt = List<Puzzle>()
   for number in 1..=30 {
-    puzzle = level.deal(solver, number)
+    puzzle = level.deal(solver, number, dealt.last_items(4))
     expect puzzle.start().size() == level.size and puzzle.par() == level.scramble.size
     expect solver.fewest_moves(puzzle.start()) == puzzle.par() - level.spare_moves
     expect puzzle.solution.moves.reversed().map(move => move.kind()) == level.scramble
     expect level.scramble.all(kind => kind == :slide)
       or solver.fewest_slides(puzzle.start()) > puzzle.par()
     starts.add(puzzle.start().offsets)
+    dealt.push(puzzle)
   }
 
   expect starts.size >= 5

@@ -69,3 +69,15 @@ pub spec fn look_alike(one: Stack, other: Stack) -> Bool {
 
   are_same or are_mirrored
 }
+
+// The marks say where a zigzag turns, so a stack shares them only with its mirror image.
+pub fn Stack.has_same_marks(self, other: Stack) -> Bool {
+  claim if look_alike(self, other) { result }
+
+  if @size() != other.size() { return false }
+  for layer in 0..@size() {
+    if @is_marked(layer) != other.is_marked(layer) { return false }
+  }
+
+  true
+}
