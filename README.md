@@ -53,7 +53,7 @@ These hold for stacks of any size.
 - The shortest solutions behind hints and stars: at every stack for four small sizes, and at a
   sample of the largest.
 - That dealing finds a new scramble as hard as its level asks, for 30 deals of each level, and still
-  finds one at deal 500 of the smallest.
+  finds one at deal 500 of the smallest and of the largest.
 - That a level and a deal number always give the same puzzle, whatever you did before.
 - The keys, the drawing and the stars, and so that the screen shows what the proved rules say. The
   tests play every level to its end, and press keys in random orders.

@@ -35,6 +35,11 @@ fn main() {
   // The last level has the tallest stack, and takes the longest to deal.
   terminal.add("ph".bytes)
   wait_for(terminal, edit screen, "4 moves to go")
+  for number in 2..=500 {
+    terminal.add("d".bytes)
+    wait_for(terminal, edit screen, "(21R), deal {number} ")
+  }
+
   terminal.add("q".bytes)
 
   // Read to the end, since it can't end while the terminal's buffer is full.
