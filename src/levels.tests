@@ -24,6 +24,16 @@ test "the puzzles that teach a move can't be solved in par by a simpler one" {
   expect first?.kind() == level.scramble[0]
 }
 
+// These deals first scramble the stack into a straight line, which no reinsert can change.
+test "a deal is found even if its first scramble comes to a dead end" {
+  level = levels[9]
+  solver = Solver(level.target, level.size)
+  for number in [2074, 2918] {
+    puzzle = level.deal(solver, number)
+    expect puzzle.par() == 4 and solver.fewest_moves(puzzle.start()) == 3
+  }
+}
+
 test "a deal's number decides its puzzle" {
   level = levels[5]
   solver = Solver(level.target, level.size)
