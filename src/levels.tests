@@ -34,6 +34,20 @@ test "a deal is found even if its first scramble comes to a dead end" {
   }
 }
 
+// Dead ends are rare in the real levels, but common in stacks this short.
+type ShortSize = Int where 2 <= it <= 7
+type Kinds = List<MoveKind> where it.size <= 5
+
+test "any scramble is made in full or given up" (size: ShortSize, scramble: Kinds, seed: u8) {
+  level = Level { ..levels[each(0..levels.size)], size, scramble, spare_moves: 0 }
+  var rng = random.new(seed)
+  attempt: Trail? = level.try_scramble(Solver(level.target, size), edit rng)
+  if attempt is some(trail) {
+    expect trail.moves.map(move => move.kind()) == scramble
+    expect Set.of(trail.stacks.map(visited => visited.offsets)).size == scramble.size + 1
+  }
+}
+
 test "a deal's number decides its puzzle" {
   level = levels[5]
   solver = Solver(level.target, level.size)
