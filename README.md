@@ -64,7 +64,7 @@ These hold for stacks of any size.
 | stack, moves | A stack, its marks and the three moves |
 | crystal | A target, and what matches it |
 | trail, puzzle, game | A series of moves, a puzzle with its solution, and an attempt at one |
-| solver, levels, campaign | Shortest solutions, the levels and their scrambles, and the stars |
+| solver, levels, campaign | Shortest solutions, the levels and their scrambles, and the latest deals and stars |
 | app, keys | The state of the interface, and what each key does to it |
 | view, side_view, glide, help | The screen |
 | main | Taking over the terminal |

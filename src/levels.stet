@@ -122,7 +122,7 @@ pub fn Level.deal(self, solver: Solver, number: Int, earlier: [Puzzle] = []) -> 
 
   var rng = random.stream(@size, number)
   loop {
-    trail = @try_scramble(solver, edit rng)
+    trail = @try_scramble(solver, edit rng) else continue
     if earlier.any(other => trail.last().has_same_marks(other.start())) { continue }
     if @is_hard_enough(trail.last(), solver) { return Puzzle(@target, trail) }
   }
@@ -141,11 +141,11 @@ fn Level.is_hard_enough(self, start: Stack, solver: Solver) -> Bool {
   solver.fewest_moves(start) == @fewest_moves()
 }
 
-fn Level.try_scramble(self, solver: Solver, edit rng: random.Rng) -> Trail {
+// Returns none at a dead end, such as a straight stack when the next move is a reinsert.
+fn Level.try_scramble(self, solver: Solver, edit rng: random.Rng) -> Trail? {
   var trail = Trail(@target.grow(@size, start: rng.below(@target.repeat.size)))
   for done, kind in @scramble {
-    move = rng.choice(moves_toward(min(done + 1, @fewest_moves()), kind, trail, solver))
-      else panic("a level's stack is large enough for each kind of move")
+    move = try rng.choice(moves_toward(min(done + 1, @fewest_moves()), kind, trail, solver))
     trail.push(move)
   }
 

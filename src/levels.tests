@@ -41,8 +41,7 @@ type Kinds = List<MoveKind> where it.size <= 5
 test "any scramble is made in full or given up" (size: ShortSize, scramble: Kinds, seed: u8) {
   level = Level { ..levels[each(0..levels.size)], size, scramble, spare_moves: 0 }
   var rng = random.new(seed)
-  attempt: Trail? = level.try_scramble(Solver(level.target, size), edit rng)
-  if attempt is some(trail) {
+  if level.try_scramble(Solver(level.target, size), edit rng) is some(trail) {
     expect trail.moves.map(move => move.kind()) == scramble
     expect Set.of(trail.stacks.map(visited => visited.offsets)).size == scramble.size + 1
   }
