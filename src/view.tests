@@ -1,5 +1,6 @@
 // A Session runs the view with no terminal.
 import ./helpers { letters, stack_of, with_mirror_image }
+import ./screen as seen
 import ./stack { Move }
 
 const up = "\x1b[A"
@@ -32,11 +33,7 @@ fn screen_after(typed: Str) -> Text {
   type_keys(edit app, typed)
 }
 
-fn stack_after(typed: Str) -> Text {
-  var app = App.new()
-  _ = type_keys(edit app, typed)
-  letters(app.shown_stack())
-}
+fn stack_after(typed: Str) -> Text { seen.stack_panel(screen_after(typed)).letters }
 
 test "the screen shows the target, the count to beat and the keys" {
   expect screen_after("").contains(each("Target ABC", "Moves 0  Par 1", "s slide", "▶  1"))
@@ -77,6 +74,13 @@ test "a carried run is shown in place, and counts as one move when it's dropped"
   expect stack_after("kkkrkk") == "ABCABCBC" and screen_after("kkkrkk").contains("Moves 0")
   expect stack_after("kkkrkk\r") == "ABCABCBC" and screen_after("kkkrkk\r").contains("Moves 1")
   expect screen_after("kkkrkk" + escape) == screen_after("kkk")
+}
+
+test "the marks and the held layers follow a carried run" {
+  expect seen.stack_panel(screen_after("kkk kr"))
+    == seen.Panel { letters: "ABCACABC", marked: [3, 4], held: [4, 5], cursor: 4 }
+  expect seen.stack_panel(screen_after("kkk krk"))
+    == seen.Panel { letters: "ABCABABC", marked: [4, 5], held: [5, 6], cursor: 5 }
 }
 
 test "a carried run stops at both ends, and can't be slid or flipped" {
@@ -213,7 +217,7 @@ fn keys_for(move: Move) -> Text {
   }
 }
 
-// Nothing is cut short, and no layer's letter is outside its panel.
+// Nothing is cut short, no layer's letter is outside its panel, and each panel has its own stack.
 fn expect_all_in_view(screen: Str, app: App) {
   expect not screen.contains("…")
   bonds = screen.count("\u{2571}") + screen.count("\u{2572}")
@@ -221,6 +225,11 @@ fn expect_all_in_view(screen: Str, app: App) {
     .filter(line => line.contains("│"))
     .sum(line => line.count("A") + line.count("B") + line.count("C"))
   expect bonds == 2 * (app.game.stack().size() - 1) and lettered == 2 * app.game.stack().size()
+  seen.expect_true_side_views(screen)
+  expect seen.stack_panel(screen).letters == letters(app.shown_stack())
+  repeat = app.campaign.level().target.letters()
+  expect repeat.repeat(10).starts_with(seen.target_panel(screen).letters)
+  expect screen.contains("Target {repeat} ")
 }
 
 test "every level can be played to its end in par, at 80 by 24" {
@@ -245,6 +254,16 @@ test "the widest zigzag fits in the tallest stack's panel" {
   var app = App.new()
   screen = type_keys(edit app, "p" + (each(left, right) + up).repeat(18))
   expect app.game.stack().offsets[18].abs() == 18
+  expect_all_in_view(screen, app)
+}
+
+test "every layer of the tallest stack can be marked, whether or not bonds have their own rows" {
+  var app = App.new()
+  typed = "p" + (left + up + right + up).repeat(9)
+  screen = type_keys(edit app, typed, (80, each(24, 42)))
+  expect seen.stack_panel(screen).letters == "ACACACACACACACACACA"
+  expect seen.stack_panel(screen).marked == List.filled_by(17, below => below + 1)
+  expect seen.target_panel(screen).marked == [3, 7, 10, 14, 17]
   expect_all_in_view(screen, app)
 }
 
