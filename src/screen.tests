@@ -1,5 +1,11 @@
 // Lets tests read a screen as a player would, without asking the program what it meant to draw.
 
+// The top line, with one space between its words.
+pub fn heading(screen: Str) -> Text {
+  line = screen.lines().first_where(line => not line.is_blank()) else panic("the screen is blank")
+  line.words().list().join(" ")
+}
+
 // One side view. The lists are of layers' numbers, from the seed up.
 pub data Panel {
   letters: Text = "",

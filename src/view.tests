@@ -234,20 +234,42 @@ fn expect_all_in_view(screen: Str, app: App) {
 
 test "every level can be played to its end in par, at 80 by 24" {
   set_time_limit(120s)
+  pars = [1, 2, 1, 1, 2, 2, 3, 3, 4, 4, 4, 5]
+  earned = [3, 3, 3, 3, 3, 3, 2, 3, 2, 2, 2, 2]
   var app = App.new()
-  for _ in levels {
+  for index, par in pars {
     var screen = type_keys(edit app, "")
-    for move in copy app.game.puzzle.solution.moves {
+    for done, move in copy app.game.puzzle.solution.moves {
       expect_all_in_view(screen, app)
+      expect seen.heading(screen)
+        .ends_with("☆☆☆ Moves {done} Par {par} ★ {earned[..index].sum()}/36")
       screen = type_keys(edit app, keys_for(move))
     }
 
     expect_all_in_view(screen, app)
     expect screen.contains("on par")
+    (shown, total) = (if earned[index] == 3 { "★★★" } else { "★★☆" }, earned[..index + 1].sum())
+    expect seen.heading(screen).ends_with("{shown} Moves {par} Par {par} ★ {total}/36")
     _ = type_keys(edit app, "\r")
   }
 
-  expect app.campaign.stars == [3, 3, 3, 3, 3, 3, 2, 3, 2, 2, 2, 2]
+  expect app.campaign.stars == earned
+}
+
+test "the heading shows par, and not the shortest solution, where par can be beaten" {
+  expect seen.heading(screen_after("p")) == "12/12 The long repeat (21R) ☆☆☆ Moves 0 Par 5 ★ 0/36"
+}
+
+test "the count turns red only once it's over par" {
+  var app = App.new(), session = ui.Session.new((80, 24))
+  app.change_level(6)
+  for count in 1..=4 {
+    session.send_keys("s")
+    frame = session.render((edit provider) => with ui.View = edit provider { show(edit app) })
+    red = frame.runs().join([]).filter(run => run.style.color == :red)
+    expect frame.text().contains("Moves {count}  Par 3")
+    expect red.any(run => run.text.contains("Moves")) == (count == 4)
+  }
 }
 
 test "the widest zigzag fits in the tallest stack's panel" {
