@@ -101,6 +101,10 @@ test "undo and restart take moves off the count" {
   expect screen_after("u").contains("no move to take back")
 }
 
+test "undo and restart put back a carried run, and let go of a selected one" {
+  expect screen_after(each("skkk krk", "skkkk j") + each("u", "x")) == screen_after("kkk")
+}
+
 test "a solved stack stays solved until a move is taken back" {
   expect screen_after("kkkss").contains("Solved in 1 move, on par.")
   expect screen_after("kkksu").replace("★★★", "☆☆☆").replace("★ 3", "★ 0") == screen_after("kkk")
