@@ -1,4 +1,4 @@
-import ./helpers { letters, stack_of }
+import ./helpers { leans_after, letters, stack_of }
 
 fn marks(word: Str) -> Text {
   stack = stack_of(word)
@@ -49,24 +49,6 @@ test "no move takes the seed or reaches past the top" {
 test "four layers have three slides, three flips and eight ways to reinsert" {
   moves = all_moves(4)
   expect moves.size == 14 and Set.of(moves).size == 14 and moves.all(move => move.fits(4))
-}
-
-fn opposite(lean: Lean) -> Lean {
-  if lean is :left { :right } else { :left }
-}
-
-// A model that cuts and joins lists of leans, in which layer 1's comes first.
-fn leans_after(leans: [Lean], move: Move) -> List<Lean> {
-  match move {
-    :slide(layer) => leans[..layer - 1] + [opposite(leans[layer - 1])] + leans[layer..]
-    :flip(run) => {
-      leans[..run.low] + leans[run.low..run.high].reversed().map(opposite) + leans[run.high..]
-    }
-    :reinsert(run, to) => {
-      rest = leans[..run.low - 1] + leans[run.high..]
-      rest[..to - 1] + leans[run.low - 1..run.high] + rest[to - 1..]
-    }
-  }
 }
 
 type Leans = List<Lean> where it.size <= 12

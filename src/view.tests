@@ -1,32 +1,7 @@
-// A Session runs the view with no terminal.
 import ./helpers { letters, stack_of, with_mirror_image }
 import ./screen as seen
 import ./stack { Move }
-
-const up = "\x1b[A"
-const down = "\x1b[B"
-const right = "\x1b[C"
-const left = "\x1b[D"
-const home = "\x1b[H"
-const end = "\x1b[F"
-const escape = "\x1b"
-
-fn render(edit session: ui.Session, edit app: App) -> Text {
-  session.render((edit provider) => with ui.View = edit provider { show(edit app) }).text()
-}
-
-// Returns the screen once the layers have come to rest.
-fn type_keys(edit app: App, typed: Str, size: (Int, Int) = (80, 24)) -> Text {
-  var session = ui.Session.new(size)
-  session.send_keys(typed)
-  var screen = render(edit session, edit app)
-  while session.next_timeout() is some(wait) {
-    session.advance(wait)
-    screen = render(edit session, edit app)
-  }
-
-  screen
-}
+import ./typing { down, end, escape, home, keys_for_hint, left, render, right, type_keys, up }
 
 fn screen_after(typed: Str) -> Text {
   var app = App.new()
@@ -177,16 +152,6 @@ test "a hint points at a move without making it, even after a wrong turn" {
 test "a hinted deal earns one star, even after a visit to another level" {
   expect screen_after(each("hs", "hxs", "hnpkkks")).contains("★☆☆ Solved in 1 move, on par.")
   expect screen_after("nhpkkks").contains("★★★ Solved")
-}
-
-// Does just what the words on the screen say.
-fn keys_for_hint(screen: Str) -> Text {
-  if screen.contains("Slide this layer") { return "s" }
-  if screen.contains("Flip this run") { return "f" }
-  (_, some(rest)) = screen.cut_text("carry it ") else panic("there's no hint")
-  words = rest.words().list()
-  layers = words[1].to_int() else panic("the hint has no distance")
-  "r" + (if words[0] == "up" { up } else { down }).repeat(layers) + "\r"
 }
 
 test "following the hints solves every level in the fewest moves" {
