@@ -80,6 +80,19 @@ test "undo and restart put back a carried run, and let go of a selected one" {
   expect screen_after(each("skkk krk", "skkkk j") + each("u", "x")) == screen_after("kkk")
 }
 
+test "Backspace, Page Up and Page Down do the same as u, Home and End" {
+  expect screen_after("s\x7f") == screen_after("su")
+  expect screen_after("\x1b[5~") == screen_after(home)
+  expect screen_after("kk\x1b[6~") == screen_after("kk" + end)
+}
+
+test "the last line lists the keys that work now" {
+  expect screen_after("").contains("Space select")
+  expect screen_after(" ").contains("Esc let go")
+  expect screen_after("r").contains("Enter drop it here")
+  expect screen_after("kkks").contains("Enter next puzzle")
+}
+
 test "a solved stack stays solved until a move is taken back" {
   expect screen_after("kkkss").contains("Solved in 1 move, on par.")
   expect screen_after("kkksu").replace("★★★", "☆☆☆").replace("★ 3", "★ 0") == screen_after("kkk")
@@ -208,6 +221,7 @@ test "every level can be played to its end in par, at 80 by 24" {
   var app = App.new()
   for index, par in pars {
     var screen = type_keys(edit app, "")
+    expect screen.contains(levels[index].tip)
     for done, move in copy app.game.puzzle.solution.moves {
       expect_all_in_view(screen, app)
       expect seen.heading(screen)
@@ -216,8 +230,14 @@ test "every level can be played to its end in par, at 80 by 24" {
     }
 
     expect_all_in_view(screen, app)
-    expect screen.contains("on par")
-    (shown, total) = (if earned[index] == 3 { "★★★" } else { "★★☆" }, earned[..index + 1].sum())
+    (shown, comment) = if earned[index] == 3 {
+      ("★★★", "There's no shorter way!")
+    } else {
+      ("★★☆", "It can be done in {par - 1}.")
+    }
+
+    expect screen.contains("{shown} Solved in {par.with_noun("move", "moves")}, on par. {comment}")
+    total = earned[..index + 1].sum()
     expect seen.heading(screen).ends_with("{shown} Moves {par} Par {par} ★ {total}/36")
     _ = type_keys(edit app, "\r")
   }
