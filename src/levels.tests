@@ -1,3 +1,5 @@
+import ./helpers { leans_of }
+
 test "a level's deals vary, and each is as hard as it's meant to be" {
   set_time_limit(120s)
   level = levels[each(0..levels.size)]
@@ -56,4 +58,76 @@ test "a deal's number decides its puzzle" {
 test "each crystal's name gives the length of its repeat" {
   target = levels[each(0..levels.size)].target
   expect target.name.trim_chars(ascii_set("CHR")) == "{target.repeat.size}"
+}
+
+// How many steps the zigzag takes between turns, once round the repeat, starting from a turn to the
+// right. It's empty if it never turns.
+fn stretches(target: Crystal) -> List<Int> {
+  word = target.letters()
+  leans = leans_of(word + word[..1])
+  last_left = leans.find_last_where(lean => lean is :left) else return []
+  var sizes = List<Int>()
+  for stretch in (leans[last_left + 1..] + leans[..last_left + 1]).chunks_by(lean => lean) {
+    sizes.push(stretch.size)
+  }
+
+  sizes
+}
+
+// The stretches that crystallographers list for each name, which they call its Zhdanov symbol.
+table known_stretches(name: Str) -> (Int, Int)? {
+  "3C"  => none
+  "2H"  => (1, 1)
+  "4H"  => (2, 2)
+  "6H"  => (3, 3)
+  "8H"  => (4, 4)
+  "10H" => (5, 5)
+  "9R"  => (2, 1)
+  "12R" => (3, 1)
+  "15R" => (3, 2)
+  "21R" => (3, 4)
+  else  => panic("look up the Zhdanov symbol of {name}")
+}
+
+test "each repeat is the crystal that its name stands for" {
+  target = levels[each(0..levels.size)].target
+  expected: List<Int> = match known_stretches(target.name) {
+    none => []
+    // An R crystal's zigzag repeats three times before its letters do.
+    some((out, back)) if target.name.ends_with("R") => [out, back, out, back, out, back]
+    some((out, back)) => [out, back]
+  }
+
+  expect stretches(target) == expected
+}
+
+const number_words = ["no", "one", "two", "three", "four", "five"]
+
+test "a tip that counts steps counts those of its own target" {
+  counting = levels.filter(level => level.tip.contains("steps") or level.tip.contains("zigzags"))
+  expect counting.size == 7
+  for level in counting {
+    steps = stretches(level.target)
+    (out, back) = (number_words[steps[0]], number_words[steps[1]])
+    phrases: List<Text> = if out == back {
+      ["{out} steps each way.", "zigzags in {out}s."]
+    } else {
+      ["{out} steps one way, and {back} back.", "{out} steps, then {back}."]
+    }
+
+    expect phrases.any(phrase => level.tip.lower_ascii().contains(phrase))
+  }
+}
+
+fn level_with_tip(words: Str) -> Level {
+  levels.first_where(level => level.tip.contains(words)) else panic("no tip says {words}")
+}
+
+test "what the other tips say of their levels is true" {
+  expect stretches(level_with_tip("In zinc, they always do").target) == [1, 1]
+  expect level_with_tip("fifteen layers for the letters to repeat").target.repeat.size == 15
+  tallest = level_with_tip("This repeat is taller than your whole stack")
+  expect tallest.target.repeat.size > tallest.size
+  expect levels.first_where(level => level.spare_moves > 0)
+    == level_with_tip("From here on, par can often be beaten")
 }
