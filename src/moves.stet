@@ -54,10 +54,34 @@ pub spec fn span(move: Move) -> (Int, Int) {
   }
 }
 
+// How a layer leans after a move. The leans decide the whole stack, since the seed is fixed.
+pub spec fn lean_after(stack: Stack, move: Move, layer: Int) -> Lean {
+  match move {
+    :slide(slid) if layer == slid => opposite(stack.lean(layer))
+    :flip(run) if run.low < layer <= run.high =>
+      opposite(stack.lean(run.low + run.high + 1 - layer))
+    :reinsert(run, to) => stack.lean(origin(run, to, layer))
+    else => stack.lean(layer)
+  }
+}
+
+spec fn opposite(lean: Lean) -> Lean {
+  if lean is :left { :right } else { :left }
+}
+
+// Where a layer was before a run was reinserted. The others keep their order around the run.
+spec fn origin(run: Run, to: Int, layer: Int) -> Int {
+  size = run.high - run.low + 1
+  if to <= layer < to + size { return run.low + (layer - to) }
+  among_others = if layer < to { layer } else { layer - size }
+  if among_others < run.low { among_others } else { among_others + size }
+}
+
 pub fn Stack.after(self, move: Move) -> Stack {
   require move.fits(@size())
 
   claim result.size() == @size()
+  claim every layer in 1..@size() { result.lean(layer) == lean_after(self, move, layer) }
 
   // Nothing below the move changes, and all that's above it is shifted as far as its top layer.
   spec low = span(move).0
@@ -73,6 +97,37 @@ pub fn Stack.after(self, move: Move) -> Stack {
     :reinsert(run, to) if to < run.low => @swapped(to, run.low, run.high + 1)
     :reinsert(run, to) => @swapped(run.low, run.high + 1, to + run.size())
   }
+}
+
+pub proof fn a_slide_takes_the_free_position(stack: Stack, layer: Size) {
+  require 1 <= layer < stack.size()
+
+  spec position = stack.after(:slide(layer)).position(layer)
+  claim position != stack.position(layer) and position != stack.position(layer - 1)
+}
+
+// Read downward, the run has the shape that it had when read upward.
+pub proof fn a_flip_turns_its_run_over(stack: Stack, run: Run) {
+  require run.high < stack.size()
+
+  spec flipped = stack.after(:flip(run))
+  claim every up in 0..run.size() {
+    flipped.offsets[run.high - up] - flipped.offsets[run.high]
+      == stack.offsets[run.low + up] - stack.offsets[run.low]
+  }
+}
+
+pub proof fn a_reinserted_run_keeps_its_shape(stack: Stack, run: Run, to: Size) {
+  require Move.reinsert(run, to).fits(stack.size())
+
+  spec moved = stack.after(:reinsert(run, to))
+  claim every up in 0..run.size() {
+    moved.offsets[to + up] - moved.offsets[to]
+      == stack.offsets[run.low + up] - stack.offsets[run.low]
+  }
+
+  // The top layer ends where it was, so as many layers lean left as before, as a tip says.
+  claim moved.offsets[stack.size() - 1] == stack.offsets[stack.size() - 1]
 }
 
 pub proof fn every_move_can_be_reversed(stack: Stack, move: Move) {

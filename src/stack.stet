@@ -22,6 +22,9 @@ pub type Stack { pub readonly offsets: List<Int> }
 
 // Grows a layer on the seed for each lean.
 pub fn Stack.new(leans: [Lean]) -> Stack {
+  claim result.size() == leans.size + 1
+  claim every below, lean in leans { result.lean(below + 1) == lean }
+
   var offsets: List<Int> = [0]
   for lean in leans { offsets.push(offsets[offsets.size - 1] + lean.step) }
   Stack { offsets }
@@ -48,6 +51,9 @@ pub proof fn touching_layers_differ(stack: Stack, layer: Int) {
 
 pub fn Stack.lean(self, layer: Int) -> Lean {
   require 1 <= layer < @size()
+
+  claim (result is :right)
+    == ((@position(layer - 1), @position(layer)) is (:a, :b) | (:b, :c) | (:c, :a))
 
   if @offsets[layer] > @offsets[layer - 1] { :right } else { :left }
 }
