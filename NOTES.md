@@ -32,6 +32,8 @@ None.
   ends.
 - `d` never runs out, and is as quick at a late deal as at an early one. A stack may come back five
   or more deals later, and a hint counts only against the deal in which it was asked for.
+- A deal that finds no good scramble in 200 tries takes one of five puzzles that its level keeps in
+  reserve. So a level needs at least five different stacks.
 - Every deal of a level has the same par, and the same length of shortest solution.
 - From the third level on, slides alone can't meet par.
 - The top layer and the seed have only one neighbor, so they're never marked.

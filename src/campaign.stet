@@ -1,8 +1,7 @@
 // Which puzzle the player is on, and how well they've done on each level since the program started.
-import ./levels { Level, levels }
+import ./levels { Level, are_all_different, levels }
 import ./puzzle { Puzzle }
 import ./solver { Solver }
-import ./stack { look_alike }
 
 pub const max_stars = 3
 
@@ -21,11 +20,7 @@ pub type Campaign {
 }
   // Any five deals in a row start from five different stacks.
   claim @deal_number >= 1 and @recent_deals.size == min(@deal_number, 5)
-  claim every later in 0..@recent_deals.size {
-    every earlier in 0..later {
-      not look_alike(@recent_deals[later].start(), @recent_deals[earlier].start())
-    }
-  }
+  claim are_all_different(@recent_deals)
   claim every method except [change_level, deal_again] { @recent_deals == old @recent_deals }
 
 pub fn Campaign.new() -> Campaign {

@@ -114,18 +114,84 @@ pub fn Level.par(self) -> Size { @scramble.size }
 // The length of the shortest solution, for any deal.
 pub fn Level.fewest_moves(self) -> Int { @par() - @spare_moves }
 
+// On every level, about one scramble in three or more makes a good deal.
+const max_tries = 200
+
 // The same number, after the same earlier deals, always gives the same puzzle. `solver` is for this
-// level's target and size. The level needs more stacks than there are in `earlier`, or this may
-// never end.
-pub fn Level.deal(self, solver: Solver, number: Int, earlier: [Puzzle] = []) -> Puzzle {
+// level's target and size.
+pub fn Level.deal(
+  self,
+  solver: Solver,
+  number: Int,
+  earlier: [Puzzle] = [],
+  tries: Size = max_tries,
+) -> Puzzle {
+  require earlier.size <= 4
+
+  claim terminates
   claim every other in earlier { not look_alike(result.start(), other.start()) }
 
+  @search(solver, number, earlier, tries) else first_new(@reserve(solver), earlier)
+}
+
+fn Level.search(self, solver: Solver, number: Int, earlier: [Puzzle], tries: Size) -> Puzzle? {
+  claim if result is some(puzzle) {
+    every other in earlier { not look_alike(puzzle.start(), other.start()) }
+  }
+
   var rng = random.stream(@size, number)
-  loop {
+  for _ in 0..tries {
     trail = @try_scramble(solver, edit rng) else continue
-    if earlier.any(other => trail.last().has_same_marks(other.start())) { continue }
+    if is_repeat(trail.last(), earlier) { continue }
     if @is_hard_enough(trail.last(), solver) { return Puzzle(@target, trail) }
   }
+
+  none
+}
+
+fn is_repeat(start: Stack, earlier: [Puzzle]) -> Bool {
+  earlier.any(other => start.has_same_marks(other.start()))
+}
+
+// Five different puzzles, for a deal whose own scrambles all fail. They don't depend on the deal's
+// number, so one test of each level shows that no deal is ever left without a puzzle.
+fn Level.reserve(self, solver: Solver) -> List<Puzzle> {
+  claim result.size == 5 and are_all_different(result)
+
+  var found = List<Puzzle>()
+  for _ in 0..5 {
+    found.push(@search(solver, 0, found, max_tries) else panic("a level has five different stacks"))
+  }
+
+  found
+}
+
+pub spec fn are_all_different(puzzles: [Puzzle]) -> Bool {
+  every later in 0..puzzles.size {
+    every earlier in 0..later {
+      not look_alike(puzzles[later].start(), puzzles[earlier].start())
+    }
+  }
+}
+
+// Each earlier puzzle rules out at most one of the reserve, so one is always left.
+fn first_new(reserve: [Puzzle], earlier: [Puzzle]) -> Puzzle {
+  proved require are_all_different(reserve) and earlier.size < reserve.size
+
+  claim never panics
+  claim every other in earlier { not look_alike(result.start(), other.start()) }
+
+  for puzzle in reserve {
+    if not is_repeat(puzzle.start(), earlier) { return puzzle }
+  }
+
+  proof pigeonhole_in_range(
+    reserve,
+    puzzle => earlier.find_where(other => look_alike(puzzle.start(), other.start())) else 0,
+    0,
+    earlier.size,
+  )
+  never
 }
 
 fn Level.is_hard_enough(self, start: Stack, solver: Solver) -> Bool {

@@ -1,4 +1,12 @@
-import ./helpers { leans_of }
+import ./helpers { leans_of, letters, with_mirror_image }
+
+fn expect_as_hard_as_meant(puzzle: Puzzle, level: Level, solver: Solver) {
+  expect puzzle.start().size() == level.size and puzzle.par() == level.scramble.size
+  expect solver.fewest_moves(puzzle.start()) == puzzle.par() - level.spare_moves
+  expect puzzle.solution.moves.reversed().map(move => move.kind()) == level.scramble
+  expect level.scramble.all(kind => kind == :slide)
+    or solver.fewest_slides(puzzle.start()) > puzzle.par()
+}
 
 test "a level's deals vary, and each is as hard as it's meant to be" {
   set_time_limit(120s)
@@ -7,16 +15,29 @@ test "a level's deals vary, and each is as hard as it's meant to be" {
   var starts = Set<List<Int>>(), dealt = List<Puzzle>()
   for number in 1..=30 {
     puzzle = level.deal(solver, number, dealt.last_items(4))
-    expect puzzle.start().size() == level.size and puzzle.par() == level.scramble.size
-    expect solver.fewest_moves(puzzle.start()) == puzzle.par() - level.spare_moves
-    expect puzzle.solution.moves.reversed().map(move => move.kind()) == level.scramble
-    expect level.scramble.all(kind => kind == :slide)
-      or solver.fewest_slides(puzzle.start()) > puzzle.par()
+    expect_as_hard_as_meant(puzzle, level, solver)
     starts.add(puzzle.start().offsets)
     dealt.push(puzzle)
   }
 
-  expect starts.size >= 5
+  expect starts.size > 5  // The reserve alone would give five.
+}
+
+// The reserve is the same for every deal of a level, so this covers all of them.
+test "if all of a deal's scrambles fail, the level's reserve has a new puzzle" {
+  set_time_limit(120s)
+  level = levels[each(0..levels.size)]
+  solver = Solver(level.target, level.size)
+  var starts = List<Text>(), dealt = List<Puzzle>()
+  for number in 1..=6 {
+    puzzle = level.deal(solver, number, dealt.last_items(4), tries: 0)
+    expect_as_hard_as_meant(puzzle, level, solver)
+    expect not starts.last_items(4)
+      .flat_map(word => with_mirror_image(word))
+      .has(letters(puzzle.start()))
+    starts.push(letters(puzzle.start()))
+    dealt.push(puzzle)
+  }
 }
 
 test "the puzzles that teach a move can't be solved in par by a simpler one" {

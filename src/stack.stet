@@ -78,12 +78,22 @@ pub spec fn look_alike(one: Stack, other: Stack) -> Bool {
 
 // The marks say where a zigzag turns, so a stack shares them only with its mirror image.
 pub fn Stack.has_same_marks(self, other: Stack) -> Bool {
-  claim if look_alike(self, other) { result }
+  claim result == look_alike(self, other)
 
   if @size() != other.size() { return false }
   for layer in 0..@size() {
+    invariant agree_up_to(self, other, max(layer, 1))
+
     if @is_marked(layer) != other.is_marked(layer) { return false }
   }
 
   true
+}
+
+// Up to this layer, the zigzags are the same, or else mirror images.
+spec fn agree_up_to(one: Stack, other: Stack, top: Int) -> Bool {
+  end = min(top + 1, min(one.size(), other.size()))
+  are_same = every layer in 0..end { one.offsets[layer] == other.offsets[layer] }
+  are_mirrored = every layer in 0..end { one.offsets[layer] == -other.offsets[layer] }
+  are_same or are_mirrored
 }
