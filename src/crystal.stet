@@ -1,5 +1,5 @@
 // The target of a puzzle: a repeating order of positions, and what it takes to match one.
-import ./stack { Lean, Position, Stack }
+import ./stack { Lean, Position, Stack, touching_layers_differ }
 
 // The last layer of a repeat touches the first of the next, so those differ too.
 pub data Crystal { name: Text, repeat: List<Position> }
@@ -19,13 +19,31 @@ pub fn Crystal.letters(self) -> Text { @repeat.map(position => position.letter).
 
 // A stack with no fault, whose seed is layer `start` of the repeat.
 pub fn Crystal.grow(self, size: Size, start: Size = 0) -> Stack {
-  require size >= 1
+  require size >= 1, start < @repeat.size
 
-  Stack(List.filled_by(size - 1, layer => {
+  claim result.size() == size and @matches(result)
+
+  stack = Stack(List.filled_by(size - 1, layer => {
     below = @repeat[(start + layer) % @repeat.size]
     above = @repeat[(start + layer + 1) % @repeat.size]
     if (below, above) is (:a, :b) | (:b, :c) | (:c, :a) { Lean.right } else { Lean.left }
   }))
+
+  // The letters go round until the one at `start` is the seed's.
+  spec names = match @repeat[start] {
+    :a => Renaming { a: :a, b: :b, c: :c }
+    :b => Renaming { a: :c, b: :a, c: :b }
+    :c => Renaming { a: :b, b: :c, c: :a }
+  }
+
+  prove every layer in 0..size {
+    stack.position(layer) == names.of(letter_at(self, start + layer))
+  } by {
+    follows_the_repeat(self, stack, start, names, layer)
+  }
+
+  prove spells(stack, @repeat, start, names)
+  stack
 }
 
 // What A, B and C become.
@@ -79,4 +97,45 @@ fn Crystal.matches_from(self, start: Size, names: Renaming, stack: Stack) -> Boo
   }
 
   true
+}
+
+spec fn letter_at(crystal: Crystal, at: Int) -> Position {
+  crystal.repeat[at % crystal.repeat.size]
+}
+
+spec fn steps_right(below: Position, above: Position) -> Bool {
+  (below, above) is (:a, :b) | (:b, :c) | (:c, :a)
+}
+
+// A stack that starts as the repeat does, and takes the same steps, has the repeat's letters.
+proof fn follows_the_repeat(
+  crystal: Crystal,
+  stack: Stack,
+  start: Size,
+  names: Renaming,
+  layer: Size,
+) {
+  require layer < stack.size(), steps_right(names.a, names.b)
+  require names.of(letter_at(crystal, start)) is :a
+  require every above in 1..stack.size() {
+    (stack.lean(above) is :right)
+      == steps_right(letter_at(crystal, start + above - 1), letter_at(crystal, start + above))
+  }
+
+  claim stack.position(layer) == names.of(letter_at(crystal, start + layer))
+
+  if layer > 0 {
+    follows_the_repeat(crystal, stack, start, names, layer - 1)
+    neighbors_differ(crystal, start + layer - 1)
+    touching_layers_differ(stack, layer)
+  }
+}
+
+proof fn neighbors_differ(crystal: Crystal, at: Int) {
+  require at >= 0
+
+  claim letter_at(crystal, at) != letter_at(crystal, at + 1)
+
+  spec size = crystal.repeat.size
+  prove (at + 1) % size == (at % size + 1) % size
 }
