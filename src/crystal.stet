@@ -21,6 +21,7 @@ pub fn Crystal.letters(self) -> Text { @repeat.map(position => position.letter).
 pub fn Crystal.grow(self, size: Size, start: Size = 0) -> Stack {
   require size >= 1, start < @repeat.size
 
+  claim never panics
   claim result.size() == size and @matches(result)
 
   stack = Stack(List.filled_by(size - 1, layer => {

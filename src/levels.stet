@@ -15,7 +15,7 @@ pub data Level {
   scramble: List<MoveKind>,
   // How many of the last moves wander instead of leading further away, so that par can be beaten.
   spare_moves: Size = 0,
-}
+} where spare_moves <= scramble.size
 
 pub const levels: List<Level> = [
   Level {
@@ -112,7 +112,13 @@ pub const levels: List<Level> = [
 pub fn Level.par(self) -> Size { @scramble.size }
 
 // The length of the shortest solution, for any deal.
-pub fn Level.fewest_moves(self) -> Int { @par() - @spare_moves }
+pub fn Level.fewest_moves(self) -> Size { @par() - @spare_moves }
+
+pub spec fn is_deal_of(level: Level, puzzle: Puzzle) -> Bool {
+  puzzle.target == level.target
+    and puzzle.start().size() == level.size
+    and puzzle.par() == level.scramble.size
+}
 
 // On every level, about one scramble in three or more makes a good deal.
 const max_tries = 200
@@ -126,17 +132,22 @@ pub fn Level.deal(
   earlier: [Puzzle] = [],
   tries: Size = max_tries,
 ) -> Puzzle {
-  require earlier.size <= 4
+  require earlier.size <= 4, solver.size == @size
 
   claim terminates
+  claim never panics except [Level.reserve]
+  claim is_deal_of(self, result)
   claim every other in earlier { not look_alike(result.start(), other.start()) }
 
   @search(solver, number, earlier, tries) else first_new(@reserve(solver), earlier)
 }
 
 fn Level.search(self, solver: Solver, number: Int, earlier: [Puzzle], tries: Size) -> Puzzle? {
+  require solver.size == @size
+
   claim if result is some(puzzle) {
-    every other in earlier { not look_alike(puzzle.start(), other.start()) }
+    is_deal_of(self, puzzle)
+      and every other in earlier { not look_alike(puzzle.start(), other.start()) }
   }
 
   var rng = random.stream(@size, number)
@@ -156,7 +167,10 @@ fn is_repeat(start: Stack, earlier: [Puzzle]) -> Bool {
 // Five different puzzles, for a deal whose own scrambles all fail. They don't depend on the deal's
 // number, so one test of each level shows that no deal is ever left without a puzzle.
 fn Level.reserve(self, solver: Solver) -> List<Puzzle> {
+  require solver.size == @size
+
   claim result.size == 5 and are_all_different(result)
+  claim every puzzle in result { is_deal_of(self, puzzle) }
 
   var found = List<Puzzle>()
   for _ in 0..5 {
@@ -179,6 +193,7 @@ fn first_new(reserve: [Puzzle], earlier: [Puzzle]) -> Puzzle {
   proved require are_all_different(reserve) and earlier.size < reserve.size
 
   claim never panics
+  claim reserve.has(result)
   claim every other in earlier { not look_alike(result.start(), other.start()) }
 
   for puzzle in reserve {
@@ -195,6 +210,10 @@ fn first_new(reserve: [Puzzle], earlier: [Puzzle]) -> Puzzle {
 }
 
 fn Level.is_hard_enough(self, start: Stack, solver: Solver) -> Bool {
+  require solver.size == start.size()
+
+  claim never panics
+
   // A one-move puzzle is there to teach its move, so a simpler one mustn't solve it.
   if @scramble is [lesson] and solver.best_move(start)?.kind() != some(lesson) { return false }
 
@@ -204,11 +223,18 @@ fn Level.is_hard_enough(self, start: Stack, solver: Solver) -> Bool {
   }
 
   // A scramble may reach a stack from which no move leads further away, and so fall short.
-  solver.fewest_moves(start) == @fewest_moves()
+  solver.fewest_moves(start) == @fewest_moves() and not @target.matches(start)
 }
 
 // Returns none at a dead end, such as a straight stack when the next move is a reinsert.
 fn Level.try_scramble(self, solver: Solver, edit rng: random.Rng) -> Trail? {
+  require solver.size == @size
+
+  claim never panics
+  claim if result is some(trail) {
+    @target.matches(trail.first()) and trail.last().size() == @size and trail.moves.size == @par()
+  }
+
   var trail = Trail(@target.grow(@size, start: rng.below(@target.repeat.size)))
   for done, kind in @scramble {
     move = try rng.choice(moves_toward(min(done + 1, @fewest_moves()), kind, trail, solver))
@@ -220,7 +246,12 @@ fn Level.try_scramble(self, solver: Solver, edit rng: random.Rng) -> Trail? {
 
 // The moves of this kind that leave the stack as near as they can to this distance from its target.
 // Moves picked blindly would often undo each other.
-fn moves_toward(distance: Int, kind: MoveKind, trail: Trail, solver: Solver) -> List<Move> {
+fn moves_toward(distance: Size, kind: MoveKind, trail: Trail, solver: Solver) -> List<Move> {
+  require solver.size == trail.last().size()
+
+  claim never panics
+  claim every move in result { move.fits(solver.size) }
+
   var seen = Set.of(trail.stacks.map(visited => visited.offsets))
   var best = List<Move>(), least_miss = Int.max_value()
   for move in stack.all_moves(trail.last().size()) {

@@ -80,6 +80,7 @@ spec fn origin(run: Run, to: Int, layer: Int) -> Int {
 pub fn Stack.after(self, move: Move) -> Stack {
   require move.fits(@size())
 
+  claim never panics
   claim result.size() == @size()
   claim every layer in 1..@size() { result.lean(layer) == lean_after(self, move, layer) }
 
@@ -189,6 +190,9 @@ fn Stack.swapped(self, low: Size, middle: Size, end: Size) -> Stack {
 // Every move that fits a stack with this many layers, apart from those that leave a run as it is.
 // The simplest kinds come first.
 pub fn all_moves(size: Size) -> List<Move> {
+  claim never panics
+  claim every move in result { move.fits(size) }
+
   var moves = List<Move>()
   for low in 1..size {
     moves.push(:slide(low))

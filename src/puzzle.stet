@@ -11,6 +11,8 @@ pub type Puzzle { pub readonly target: Crystal, pub readonly solution: Trail }
 pub fn Puzzle.new(target: Crystal, scramble: Trail) -> Puzzle {
   require target.matches(scramble.first()) and not target.matches(scramble.last())
 
+  claim never panics
+  claim result.target == target
   claim result.start() == scramble.last() and result.par() == scramble.moves.size
 
   Puzzle { target, solution: scramble.reversed() }

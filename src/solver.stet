@@ -9,7 +9,9 @@ pub type StackSize = Int where 2 <= it <= 19
 const unreached: u8 = 255
 
 // `solved` holds packed stacks, and `distances` is indexed by them.
-pub type Solver { size: StackSize, solved: List<Int>, distances: List<u8> }
+pub type Solver { pub readonly size: StackSize, solved: List<Int>, distances: List<u8> }
+  claim @distances.size == 1 << (@size - 1)
+  claim @solved.size > 0 and every bits in @solved { 0 <= bits < @distances.size }
 
 pub fn Solver.new(target: Crystal, size: StackSize) -> Solver {
   var solved = List<Int>()
@@ -35,12 +37,16 @@ pub fn Solver.new(target: Crystal, size: StackSize) -> Solver {
 pub fn Solver.fewest_moves(self, from: Stack) -> Size {
   require from.size() == @size
 
+  claim never panics
+
   @distances[pack(from)]
 }
 
 // Each slide changes one lean, so slides alone can solve any stack.
 pub fn Solver.fewest_slides(self, from: Stack) -> Int {
   require from.size() == @size
+
+  claim never panics
 
   bits = pack(from)
   @solved.map(goal => u32(goal ^ bits).count_ones()).min() else panic("a repeat has layers")
