@@ -1,5 +1,5 @@
 // Which puzzle the player is on, and how well they've done on each level since the program started.
-import ./levels { Level, are_all_different, levels }
+import ./levels { Level, are_all_different, is_deal_of, levels }
 import ./puzzle { Puzzle }
 import ./solver { Solver }
 
@@ -18,10 +18,26 @@ pub type Campaign {
   // Each level's index and deal number for which the player has asked for a hint.
   hinted: Set<(Int, Int)> = Set(),
 }
+  claim @level_index < levels.size and @solver == solver_for(levels[@level_index])
   // Any five deals in a row start from five different stacks.
   claim @deal_number >= 1 and @recent_deals.size == min(@deal_number, 5)
   claim are_all_different(@recent_deals)
   claim every method except [change_level, deal_again] { @recent_deals == old @recent_deals }
+  claim every puzzle in @recent_deals { is_deal_of(levels[@level_index], puzzle) }
+  // So the level and the deal's number decide the puzzle, whatever the player did before.
+  claim @recent_deals == deals_up_to(levels[@level_index], @deal_number)
+
+// The latest deals for a player who does nothing but deal this level again.
+spec fn deals_up_to(level: Level, number: Int) -> [Puzzle] {
+  if number <= 0 { return [] }
+  earlier = deals_up_to(level, number - 1).last_items(4)
+  puzzle = fresh_deal(level, number, earlier) else return []
+  earlier + [puzzle]
+}
+
+fn fresh_deal(level: Level, number: Int, earlier: [Puzzle]) -> Puzzle? {
+  level.deal(solver_for(level), number, earlier)
+}
 
 pub fn Campaign.new() -> Campaign {
   solver = solver_for(levels[0])
@@ -37,16 +53,17 @@ pub fn Campaign.puzzle(self) -> read Puzzle { @recent_deals[@recent_deals.size -
 
 // The first level comes after the last.
 pub fn Campaign.change_level(edit self, by: Int) {
-  claim @deal_number == 1
+  claim @level_index == (old @level_index + by).floor_mod(levels.size) and @deal_number == 1
 
   @level_index = (@level_index + by).floor_mod(levels.size)
-  @solver = solver_for(@level())
-  @recent_deals = [@level().deal(@solver, 1)]
+  level = levels[@level_index]
+  @solver = solver_for(level)
+  @recent_deals = [level.deal(@solver, 1)]
   @deal_number = 1
 }
 
 pub fn Campaign.deal_again(edit self) {
-  claim @deal_number == old @deal_number + 1
+  claim @level_index == old @level_index and @deal_number == old @deal_number + 1
   claim @recent_deals == (old @recent_deals).last_items(4) + [@puzzle()]
 
   earlier = @recent_deals.last_items(4)
