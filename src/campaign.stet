@@ -23,9 +23,13 @@ pub type Campaign {
   claim @deal_number >= 1 and @recent_deals.size == min(@deal_number, 5)
   claim are_all_different(@recent_deals)
   claim every method except [change_level, deal_again] { @recent_deals == old @recent_deals }
-  claim every puzzle in @recent_deals { is_deal_of(levels[@level_index], puzzle) }
+  claim every puzzle in @recent_deals { is_deal_of(levels[@level_index], @solver, puzzle) }
   // So the level and the deal's number decide the puzzle, whatever the player did before.
   claim @recent_deals == deals_up_to(levels[@level_index], @deal_number)
+  // No star is ever taken away, and no hint is forgotten.
+  claim @stars.size == levels.size
+  claim every method except [record_solution] { @stars == old @stars }
+  claim every method { @hinted.has_all(old @hinted) }
 
 // The latest deals for a player who does nothing but deal this level again.
 spec fn deals_up_to(level: Level, number: Int) -> [Puzzle] {
@@ -71,16 +75,33 @@ pub fn Campaign.deal_again(edit self) {
   @deal_number += 1
 }
 
-pub fn Campaign.record_hint(edit self) { @hinted.add((@level_index, @deal_number)) }
+pub fn Campaign.record_hint(edit self) {
+  claim @was_hinted()
+
+  @hinted.add((@level_index, @deal_number))
+}
 
 pub fn Campaign.was_hinted(self) -> Bool { @hinted.has((@level_index, @deal_number)) }
 
 // One star is for solving a puzzle, two are for meeting par and three are for a shortest solution.
 pub fn Campaign.stars_for(self, moves: Size) -> Stars {
+  claim result >= 1
+  claim (result >= 2) == (moves <= @puzzle().par() and not @was_hinted())
+  claim (result == 3) == (moves <= @solver.fewest_moves(@puzzle().start()) and not @was_hinted())
+
   if @was_hinted() { return 1 }
   if moves <= @level().fewest_moves() { 3 } else if moves <= @level().par() { 2 } else { 1 }
 }
 
 pub fn Campaign.record_solution(edit self, moves: Size) {
+  claim every index, count in @stars {
+    count
+      == if index == @level_index {
+        max((old @stars)[index], @stars_for(moves))
+      } else {
+        (old @stars)[index]
+      }
+  }
+
   @stars[@level_index] = max(@stars[@level_index], @stars_for(moves))
 }

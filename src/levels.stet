@@ -114,10 +114,12 @@ pub fn Level.par(self) -> Size { @scramble.size }
 // The length of the shortest solution, for any deal.
 pub fn Level.fewest_moves(self) -> Size { @par() - @spare_moves }
 
-pub spec fn is_deal_of(level: Level, puzzle: Puzzle) -> Bool {
+pub spec fn is_deal_of(level: Level, solver: Solver, puzzle: Puzzle) -> Bool {
   puzzle.target == level.target
     and puzzle.start().size() == level.size
     and puzzle.par() == level.scramble.size
+    and solver.size == level.size
+    and solver.fewest_moves(puzzle.start()) == level.fewest_moves()
 }
 
 // On every level, about one scramble in three or more makes a good deal.
@@ -136,7 +138,7 @@ pub fn Level.deal(
 
   claim terminates
   claim never panics except [Level.reserve]
-  claim is_deal_of(self, result)
+  claim is_deal_of(self, solver, result)
   claim every other in earlier { not look_alike(result.start(), other.start()) }
 
   @search(solver, number, earlier, tries) else first_new(@reserve(solver), earlier)
@@ -146,7 +148,7 @@ fn Level.search(self, solver: Solver, number: Int, earlier: [Puzzle], tries: Siz
   require solver.size == @size
 
   claim if result is some(puzzle) {
-    is_deal_of(self, puzzle)
+    is_deal_of(self, solver, puzzle)
       and every other in earlier { not look_alike(puzzle.start(), other.start()) }
   }
 
@@ -170,7 +172,7 @@ fn Level.reserve(self, solver: Solver) -> List<Puzzle> {
   require solver.size == @size
 
   claim result.size == 5 and are_all_different(result)
-  claim every puzzle in result { is_deal_of(self, puzzle) }
+  claim every puzzle in result { is_deal_of(self, solver, puzzle) }
 
   var found = List<Puzzle>()
   for _ in 0..5 {
