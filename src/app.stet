@@ -22,6 +22,31 @@ pub type App {
   pub readonly is_help_open: Bool = false,
   pub readonly glide: Glide? = none,
 }
+  // The puzzle that's played is the one that the stars and the hints are for.
+  claim @game.puzzle == @campaign.puzzle()
+  // The cursor and the hand stay on the stack's layers, and off the seed.
+  claim 1 <= @cursor < @game.stack().size()
+  claim if @hand is :selecting(anchor) { 1 <= anchor < @game.stack().size() }
+  claim if @hand is :carrying(run) { Move.reinsert(run, @cursor).fits(@game.stack().size()) }
+  // Pointing, selecting, carrying and asking for a hint never move a layer or change the count.
+  claim every method except [
+    act,
+    change_level,
+    deal_again,
+    slide,
+    slide_toward,
+    flip,
+    drop,
+    play,
+    undo,
+    restart,
+  ] { @game == old @game }
+  // Stars are only given for a stack that's solved, and for the count that solved it.
+  claim every method except [act] {
+    @campaign.stars == old @campaign.stars
+      or (@game.is_solved()
+        and @campaign.stars[@campaign.level_index] == @campaign.stars_for(@game.move_count()))
+  }
 
 pub fn App.new() -> App {
   campaign = Campaign()
@@ -29,17 +54,23 @@ pub fn App.new() -> App {
 }
 
 pub fn App.change_level(edit self, by: Int) {
+  claim is_at_start(self)
+
   @campaign.change_level(by)
-  @begin_puzzle()
+  (@game, @cursor, @hand) = first_position(@campaign)
 }
 
 pub fn App.deal_again(edit self) {
+  claim is_at_start(self)
+
   @campaign.deal_again()
-  @begin_puzzle()
+  (@game, @cursor, @hand) = first_position(@campaign)
 }
 
-fn App.begin_puzzle(edit self) {
-  (@game, @cursor, @hand) = (Game(@campaign.puzzle()), 1, :empty)
+fn first_position(campaign: Campaign) -> (Game, Size, Hand) { (Game(campaign.puzzle()), 1, :empty) }
+
+spec fn is_at_start(app: App) -> Bool {
+  app.hand is :empty and app.game.played.stacks == [app.game.puzzle.start()]
 }
 
 pub fn App.toggle_help(edit self) { @is_help_open = not @is_help_open }
@@ -87,9 +118,15 @@ pub fn App.let_go(edit self) {
   @hand = :empty
 }
 
-pub fn App.slide(edit self) { @play(:slide(@run().low)) }
+pub fn App.slide(edit self) {
+  claim @game.stack() == (old @game).stack().after(:slide((old self).run().low))
+
+  @play(:slide(@run().low))
+}
 
 pub fn App.slide_toward(edit self, lean: Lean) {
+  claim @game.stack().lean((old self).run().low) == lean
+
   layer = @run().low
   if @game.stack().lean(layer) == lean {
     @notice = "Layer {layer} already leans {lean.name}. It can only slide the other way."
@@ -99,6 +136,8 @@ pub fn App.slide_toward(edit self, lean: Lean) {
 }
 
 pub fn App.flip(edit self) {
+  claim @game.stack() == (old @game).stack().after(:flip((old self).run()))
+
   if @run().size() == 1 {
     @notice = "A flip takes two layers or more. Select them with Space and the arrows."
   } else {
@@ -112,10 +151,19 @@ pub fn App.lift(edit self) {
 }
 
 pub fn App.drop(edit self) {
+  claim @game.stack() == (old self).shown_stack()
+
   if @hand is :carrying(run) { @play(:reinsert(run, @cursor)) }
 }
 
 fn App.play(edit self, move: Move) {
+  claim @game.stack() == (old @game).stack().after(move)
+  claim @game.move_count()
+    == (old @game).move_count() + if @game.stack() == (old @game).stack() { 0 } else { 1 }
+  claim if @game.is_solved() {
+    @campaign.stars[@campaign.level_index] >= @campaign.stars_for(@game.move_count())
+  }
+
   @hand = :empty
   if not @game.play(move) { @notice = "That changes nothing, so it isn't counted." }
   if @game.is_solved() { @campaign.record_solution(@game.move_count()) }
@@ -147,11 +195,16 @@ fn advice(move: Move) -> Text {
 }
 
 pub fn App.undo(edit self) {
+  claim @hand is :empty
+  claim @game.played.stacks == (old @game.played.stacks)[..max((old @game).move_count(), 1)]
+
   @let_go()
   if not @game.undo() { @notice = "There's no move to take back." }
 }
 
 pub fn App.restart(edit self) {
+  claim is_at_start(self) and @game.puzzle == old @game.puzzle
+
   @let_go()
   @game = Game(@game.puzzle)
 }

@@ -11,9 +11,17 @@ pub fn Game.new(take puzzle: Puzzle) -> Game { Game { puzzle, played: Trail(puzz
 
 pub fn Game.stack(self) -> read Stack { @played.last() }
 
-pub fn Game.move_count(self) -> Size { @played.moves.size }
+pub fn Game.move_count(self) -> Size {
+  claim result == @played.stacks.size - 1
 
-pub fn Game.is_solved(self) -> Bool { @puzzle.target.matches(@stack()) }
+  @played.moves.size
+}
+
+pub fn Game.is_solved(self) -> Bool {
+  claim result == @puzzle.target.matches(@played.stacks[@played.stacks.size - 1])
+
+  @puzzle.target.matches(@stack())
+}
 
 // Returns false for a move that changes nothing, which isn't counted.
 pub fn Game.play(edit self, move: Move) -> Bool {

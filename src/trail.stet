@@ -6,6 +6,7 @@ pub type Trail { pub readonly stacks: List<Stack>, pub readonly moves: List<Move
   // Each stack is one legal move from the one before it.
   claim @stacks.size == @moves.size + 1
   claim every at in 0..@moves.size { leads_to(@stacks[at], @moves[at], @stacks[at + 1]) }
+  claim every stack in @stacks { stack.size() == @stacks[0].size() }
 
 spec fn leads_to(from: Stack, move: Move, to: Stack) -> Bool {
   move.fits(from.size()) and from.after(move) == to
