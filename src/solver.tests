@@ -1,4 +1,5 @@
 import ./helpers { stack_of }
+import ./levels { levels }
 import ./stack { Lean }
 
 fn unpack(bits: Int, size: StackSize) -> Stack {
@@ -34,12 +35,14 @@ test "every distance is right for small stacks" {
   }
 }
 
-test "a sample of the distances is right for the largest stack" {
+// slow/distances.stet checks all of them.
+test "a sample of the distances is right on every level" {
   set_time_limit(120s)
-  target = Crystal("15R", "ABCACBCABACABCB")
-  solver = Solver(target, 19)
-  for bits in 0..1 << 18 by 2617 {
-    expect_one_more_than_best_neighbor(solver, target, unpack(bits, 19))
+  level = levels[each(0..levels.size)]
+  solver = Solver(level.target, level.size)
+  stack_count = 1 << (level.size - 1)
+  for bits in 0..stack_count by (stack_count / 100) | 1 {
+    expect_one_more_than_best_neighbor(solver, level.target, unpack(bits, level.size))
   }
 }
 
