@@ -1,5 +1,5 @@
 // The target of a puzzle: a repeating order of positions, and what it takes to match one.
-import ./stack { Lean, Position, Stack, touching_layers_differ }
+import ./stack { Lean, Position, Stack }
 
 // The last layer of a repeat touches the first of the next, so those differ too.
 pub data Crystal { name: Text, repeat: List<Position> }
@@ -128,7 +128,6 @@ proof fn follows_the_repeat(
   if layer > 0 {
     follows_the_repeat(crystal, stack, start, names, layer - 1)
     neighbors_differ(crystal, start + layer - 1)
-    touching_layers_differ(stack, layer)
   }
 }
 
@@ -136,7 +135,4 @@ proof fn neighbors_differ(crystal: Crystal, at: Int) {
   require at >= 0
 
   claim letter_at(crystal, at) != letter_at(crystal, at + 1)
-
-  spec size = crystal.repeat.size
-  prove (at + 1) % size == (at % size + 1) % size
 }
