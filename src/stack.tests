@@ -51,6 +51,24 @@ test "four layers have three slides, three flips and eight ways to reinsert" {
   expect moves.size == 14 and Set.of(moves).size == 14 and moves.all(move => move.fits(4))
 }
 
+// The solver and its tests both search this list, so neither would notice a move that's left out.
+test "the list has every move that a player can make, for every size of level" {
+  size = each(2..=19)
+  var possible = Set<Move>()
+  for low in 1..size {
+    possible.add(:slide(low))
+    for high in low + 1..size { possible.add(:flip(Run { low, high })) }
+    for high in low..size {
+      for to in 0..=size {
+        move = Move.reinsert(Run { low, high }, to)
+        if to != low and move.fits(size) { possible.add(move) }
+      }
+    }
+  }
+
+  expect Set.of(all_moves(size)) == possible
+}
+
 type Leans = List<Lean> where it.size <= 12
 
 test "every move agrees with the model" (leans: Leans) {
