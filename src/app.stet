@@ -41,11 +41,15 @@ pub type App {
     undo,
     restart,
   ] { @game == old @game }
-  // Stars are only given for a stack that's solved, and for the count that solved it.
+  // Stars are only given for a stack that's solved, and for the count that solved it. They're
+  // never taken away.
   claim every method except [act] {
     @campaign.stars == old @campaign.stars
       or (@game.is_solved()
         and @campaign.stars[@campaign.level_index] == @campaign.stars_for(@game.move_count()))
+  }
+  claim every method except [act] {
+    every level, count in @campaign.stars { count >= (old @campaign.stars)[level] }
   }
 
 pub fn App.new() -> App {
