@@ -33,30 +33,51 @@ scrambled the stack, and in five of the later levels it can be beaten. You get o
 a puzzle, two for meeting par, and three if there's no shorter way.
 
 ## What's proved
-These hold for stacks of any size.
+The proofs stop short of the keyboard, the screen and the solver's distances. They hold for stacks
+of any size, and for every deal of every level.
+
+**Stacks and moves**
 - Two touching layers never share a position.
 - A move keeps the number of layers, leaves those below it alone, and shifts all those above it
   together with the top layer that it works on.
-- Every move has a reverse that gives back exactly the same stack, and undo returns to the stack
-  before the last move.
-- A stack matches its target exactly when it spells the repeat, from some starting point and under
-  some renaming of the letters.
-- Every puzzle has a solution of exactly par legal moves. This rests on its scramble starting from a
-  perfect stack and ending at a faulty one, which is checked each time a puzzle is dealt.
-- On a level, any five deals in a row start from five different stacks, and none is the mirror image
-  of another. Dealing checks each scramble for that, and tries again until one passes.
+- A slide takes its layer to the only other free position, a flip turns its run upside down, and a
+  reinserted run keeps its shape. The claims give every layer's lean after each move.
+- Every move has a reverse that gives back exactly the same stack.
 - A layer is marked exactly when its two neighbors match.
-- The moves that are counted lead from the puzzle's stack to yours.
+- A stack is solved exactly when it spells the target's repeat, from some starting point and under
+  some renaming of the letters. A stack that's grown from the repeat always does.
+
+**Dealing**
+- Every deal has its level's target, size and par. It starts with a fault, and has a solution of
+  exactly par legal moves.
+- On a level, any five deals in a row start from five different stacks, and none is the mirror image
+  of another. Dealing checks each scramble for that and for a fault, and passes over those that fail.
+- Given its level's solver, a deal always ends, and ends with a puzzle if the level can fill a
+  reserve of five. That each level can build its solver and fill its reserve is only tested, but
+  neither depends on the deal, so the tests cover every case.
+- A level and a deal number always give the same puzzle, whatever you did before.
+
+**Playing**
+- The moves that are counted lead from the puzzle's stack to yours, and a move is counted exactly
+  when it changes the stack. Pointing, selecting, carrying and hints change neither.
+- A slide or a flip is made on the run in hand, and a drop gives the stack that was previewed.
+  Which layers are in hand, and where the preview puts them, are only tested.
+- Undo returns to the stack before the last move, and restart to the puzzle's own. Both put back a
+  carried run, as does a new puzzle. The cursor and the hand never leave the stack.
+- Stars are only given for a solved stack, and are never taken away. A hinted deal earns one. Any
+  other earns at least two exactly when you meet par, and three exactly when you also meet the
+  solver's count. That a hint is held against its own deal, and no other, is only tested.
 
 ## What's only tested
-- What each move does to the layers inside its run, against a plain model.
-- The shortest solutions behind hints and stars: at every stack for four small sizes, and at a
-  sample of the largest.
-- That dealing finds a new scramble as hard as its level asks, for 30 deals of each level, and still
-  finds one at deal 500 of the smallest and of the largest.
-- That a level and a deal number always give the same puzzle, whatever you did before.
-- The keys, the drawing and the stars, and so that the screen shows what the proved rules say. The
-  tests play every level to its end, and press keys in random orders.
+- What each key does, and that the screen shows what the proved rules say. The tests read the
+  letters, marks, bonds, count, par and stars back from the screen, and compare them with a plain
+  model after every key of a long game on each level. They also play every level to its end.
+- That the solver's counts, behind hints and the third star, are the shortest. The gate checks every
+  stack of four small sizes, and a sample of each level. `stet run slow/distances.stet` checks every
+  stack of every level, in about five minutes.
+- That a deal is scrambled by the kinds of move that its level asks for, and that from the third
+  level on, slides alone can't meet par: for 30 deals of each level, and for its reserve.
+- That each target's repeat is the crystal that it's named for, and the one that its tip describes.
 
 ## The files in src/
 | File | What it has |
@@ -68,3 +89,5 @@ These hold for stacks of any size.
 | app, keys | The state of the interface, and what each key does to it |
 | view, side_view, glide, help | The screen |
 | main | Taking over the terminal |
+
+Tests share helpers.tests for stacks, typing.tests to press keys and screen.tests to read a screen.
