@@ -362,3 +362,10 @@ test "a window of any size can be drawn" (columns: u8, rows: u8) {
   var app = App.new()
   _ = type_keys(edit app, "s", (Int(columns), Int(rows)))
 }
+
+test "behind the request for a larger window, a key neither moves a layer nor takes a hint" {
+  var app = App.new()
+  _ = type_keys(edit app, each("s", "h"), each((79, 24), (80, 12)))
+  expect type_keys(edit app, "") == screen_after("")
+  expect type_keys(edit app, "kkks").contains("★★★ Solved in 1 move")
+}
