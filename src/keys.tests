@@ -4,7 +4,7 @@ import ./helpers { leans_after, leans_of }
 import ./levels { levels }
 import ./screen as seen
 import ./stack { Lean, Move, Run }
-import ./typing { keys_for_hint, type_keys }
+import ./typing { keys_for_hint, render, type_keys }
 
 table Press | typed: Str {
   up        | "\x1b[A"
@@ -202,4 +202,44 @@ test "any keys agree with the model" (level: SmallLevel, presses: Presses) {
   set_time_limit(120s)
   var both = Lockstep(level)
   for press in presses { both.press(press) }
+}
+
+fn shows_puzzle(screen: Str) -> Bool { screen.contains("Your stack") }
+
+// Tries every key that the view listens for, so a key that's added later is covered too.
+fn expect_hidden_puzzle_is_safe(app: App, size: (Int, Int)) {
+  var session = ui.Session.new(size), before = copy app
+  screen = render(edit session, edit before)
+  if shows_puzzle(screen) { return }
+
+  for event in session.active_events() {
+    var after = copy app, trial = ui.Session.new(size)
+    trial.send_event(event)
+    _ = render(edit trial, edit after)
+    if event is :key(:char('n' | 'p'), _) and screen.contains("n or p") {
+      expect after.game.puzzle != app.game.puzzle and after.campaign.stars == app.campaign.stars
+    } else {
+      expect after.game == app.game and after.campaign == app.campaign
+      expect after.cursor == app.cursor and after.hand == app.hand
+    }
+  }
+}
+
+// These reach each side of the sizes that the small levels and the help need.
+type Columns = Int where 78 <= it <= 81
+type Rows = Int where 11 <= it <= 23
+
+test "a puzzle that's out of sight changes only by a key that the screen offers" (
+  level: SmallLevel,
+  presses: Presses,
+  opens_help: Bool,
+  columns: Columns,
+  rows: Rows,
+) {
+  set_time_limit(120s)
+  var app = App.new()
+  app.change_level(level)
+  for press in presses { _ = type_keys(edit app, press.typed) }
+  if opens_help { _ = type_keys(edit app, "?") }
+  expect_hidden_puzzle_is_safe(app, (columns, rows))
 }
