@@ -38,3 +38,5 @@ None.
 - From the third level on, slides alone can't meet par.
 - The top layer and the seed have only one neighbor, so they're never marked.
 - A window that's too small for the whole stack or the help shows the size that it needs instead.
+  Only the keys that lead to another screen work there: `n`, `p`, `q`, and opening or closing the
+  help.

@@ -19,11 +19,27 @@ pub fn summary(app: App) -> List<(Str, Str)> {
   }
 }
 
-pub fn handle(edit app: App) {
-  if ui.is_pressed(:char('q')) { ui.quit() }
+// What to offer in a window that's too small.
+pub fn ways_out(app: App) -> Str {
   if app.is_help_open {
-    return on([:escape, :enter, :char('?')], edit app, App.toggle_help)
+    "Or press Esc to go back, or q to quit."
+  } else {
+    "Or press n or p for another puzzle, or q to quit."
   }
+}
+
+// These keys lead to another screen, so they work even if this one doesn't fit the window.
+pub fn handle_ways_out(edit app: App) {
+  if ui.is_pressed(:char('q')) { ui.quit() }
+  on([:char('?')], edit app, App.toggle_help)
+  if app.is_help_open { return on([:escape, :enter], edit app, App.toggle_help) }
+  on([:char('n')], edit app, (edit it) => it.change_level(1))
+  on([:char('p')], edit app, (edit it) => it.change_level(-1))
+}
+
+pub fn handle(edit app: App) {
+  handle_ways_out(edit app)
+  if app.is_help_open { return }
 
   if app.game.is_solved() {
     on([:enter], edit app, (edit it) => it.change_level(1))
@@ -39,10 +55,7 @@ pub fn handle(edit app: App) {
   on([:escape], edit app, App.let_go)
   on([:char('u'), :backspace], edit app, App.undo)
   on([:char('x')], edit app, App.restart)
-  on([:char('n')], edit app, (edit it) => it.change_level(1))
-  on([:char('p')], edit app, (edit it) => it.change_level(-1))
   on([:char('d')], edit app, App.deal_again)
-  on([:char('?')], edit app, App.toggle_help)
 }
 
 fn handle_cursor(edit app: App) {

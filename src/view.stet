@@ -20,9 +20,8 @@ pub fn show(edit app: App) {
     layers = app.game.stack().size()
     needed_rows = if app.is_help_open { help.rows } else { layers + rows_around_layers }
     if columns < board_columns or rows < needed_rows {
-      return ui.text(
-        "Make the window at least {board_columns} by {needed_rows}, or press q to quit."
-      )
+      ui.text("Make the window at least {board_columns} by {needed_rows}. {keys.ways_out(app)}")
+      return keys.handle_ways_out(edit app)
     }
 
     centered(() => {
@@ -34,9 +33,10 @@ pub fn show(edit app: App) {
 
       key_summary(app)
     })
+
+    keys.handle(edit app)
   })
 
-  keys.handle(edit app)
   if app.glide is not none and ui.every("glide", glide.frame_time) { app.advance_glide() }
 }
 

@@ -369,3 +369,42 @@ test "behind the request for a larger window, a key neither moves a layer nor ta
   expect type_keys(edit app, "") == screen_after("")
   expect type_keys(edit app, "kkks").contains("★★★ Solved in 1 move")
 }
+
+test "a level or the help that doesn't fit can be left by the keys that it offers" {
+  var app = App.new()
+  size = (80, 20)
+  first = type_keys(edit app, "", size)
+  expect type_keys(edit app, "p", size).contains("80 by 24. Or press n or p for another puzzle")
+  expect type_keys(edit app, "n", size) == first
+  expect type_keys(edit app, "?", size).contains("80 by 22. Or press Esc to go back")
+  expect type_keys(edit app, escape, size) == first
+}
+
+test "q quits from any screen, whether or not it fits" {
+  var app = App.new(), session = ui.Session.new(each((80, 24), (20, 5)))
+  session.send_keys(each("", "?", "r", "kkks") + "q")
+  _ = render(edit session, edit app)
+  expect session.has_quit()
+}
+
+test "keys stop when the window shrinks, and work again when it grows" {
+  var app = App.new(), session = ui.Session.new((80, 24))
+  for (size, typed) in [((80, 24), "kkk"), ((80, 12), "ks"), ((80, 24), "s")] {
+    session.resize(size)
+    session.send_keys(typed)
+    _ = render(edit session, edit app)
+  }
+
+  expect app.game.is_solved() and app.game.move_count() == 1
+}
+
+test "a key that's typed ahead doesn't reach a level that turns out not to fit" {
+  var app = App.new()
+  _ = type_keys(edit app, "psh", (80, 20))
+  expect type_keys(edit app, "") == screen_after("p") and not app.campaign.was_hinted()
+}
+
+test "the key that closes the help does nothing else" {
+  before = each("kkkrk", "kkks")
+  expect screen_after(before + "?" + each("?", "\r", escape)) == screen_after(before)
+}
