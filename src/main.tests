@@ -35,3 +35,16 @@ test "it says so if there's no terminal" {
   Terminal.attached = false
   expect main() == 1 and Log.lines.any(line => line.contains("can't use the terminal"))
 }
+
+// Keys arrive together over a slow link, or when they're typed while a level is being dealt.
+test "Esc and a key that's right behind it are two keys" {
+  run_as_written()
+  Stdin.after(1s, "kkkrkk")
+
+  // Each puts the run back, and then slides the faulty layer, which wins.
+  Stdin.after(2s, each("\x1bs", "\x1b\x1b[C", "\x1b\x1bs", "\x1bkjs", "\x1b s"))
+  Stdin.after(3s, "q")
+  expect main() == 0
+  is_solved = Stdout.out.contains("Solved in 1 move")
+  expect is_solved
+}
