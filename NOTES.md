@@ -37,6 +37,7 @@ None.
 - Every deal of a level has the same par, and the same length of shortest solution.
 - From the third level on, slides alone can't meet par.
 - The top layer and the seed have only one neighbor, so they're never marked.
+- Alt and a key count as Esc and then that key, since a terminal sends the same for both.
 - A window that's too small for the whole stack or the help shows the size that it needs instead.
   Only the keys that lead to another screen work there: `n`, `p`, `q`, and opening or closing the
   help.

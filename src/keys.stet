@@ -3,6 +3,9 @@ import extra/term_ui as ui
 import extra/tui { Key }
 import ./app { App }
 
+// No key uses Alt, so Esc and a key that's right behind it are read as two keys.
+pub const options = ui.Options { uses_alt: false }
+
 // The keys to list at the bottom of the screen, with what they do.
 pub fn summary(app: App) -> List<(Str, Str)> {
   if app.is_help_open { return [("Esc", "back to the puzzle"), ("q", "quit")] }

@@ -1,6 +1,7 @@
 // Lets tests type into the program. A Session runs the view with no terminal.
 import extra/term_ui as ui
 import ./app { App }
+import ./keys
 import ./view
 
 pub const up = "\x1b[A"
@@ -18,7 +19,7 @@ pub fn render(edit session: ui.Session, edit app: App) -> Text {
 // Returns the screen once the layers have come to rest.
 pub fn type_keys(edit app: App, typed: Str, size: (Int, Int) = (80, 24)) -> Text {
   var session = ui.Session.new(size)
-  session.send_keys(typed)
+  session.send_keys(typed, uses_alt: keys.options.uses_alt)
   var screen = render(edit session, edit app)
   while session.next_timeout() is some(wait) {
     session.advance(wait)
