@@ -1,5 +1,5 @@
 // The state of the interface, and what the player can do to it.
-import ./campaign { Campaign }
+import ./campaign { Campaign, adds_only_this_hint }
 import ./game { Game }
 import ./glide { Glide }
 import ./stack { Lean, Move, Run, Stack }
@@ -51,6 +51,8 @@ pub type App {
   claim every method except [act] {
     every level, count in @campaign.stars { count >= (old @campaign.stars)[level] }
   }
+  // A player who never asks for a hint is never held to one star for it.
+  claim every method except [act, hint] { @campaign.hinted == old @campaign.hinted }
 
 pub fn App.new() -> App {
   campaign = Campaign()
@@ -175,8 +177,12 @@ fn App.play(edit self, move: Move) {
 
 // Points at the next move of a shortest solution from here, and leaves it for the player to make.
 pub fn App.hint(edit self) {
+  require not @game.is_solved()
+
+  claim adds_only_this_hint(old @campaign, @campaign)
+
   stack = @game.stack()
-  move = @campaign.solver.best_move(stack) else return
+  move = @campaign.solver.best_move(stack) else panic("an unsolved stack has a move that helps")
   @campaign.record_hint()
   (@hand, @cursor) = match move {
     :slide(layer) => (Hand.empty, layer)

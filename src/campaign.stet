@@ -16,7 +16,7 @@ pub type Campaign {
   // The best for each level, from any of its deals.
   pub readonly stars: List<Stars>,
   // Each level's index and deal number for which the player has asked for a hint.
-  hinted: Set<(Int, Int)> = Set(),
+  pub readonly hinted: Set<(Int, Int)> = Set(),
 }
   claim @level_index < levels.size and @solver == solver_for(levels[@level_index])
   // Any five deals in a row start from five different stacks.
@@ -76,18 +76,27 @@ pub fn Campaign.deal_again(edit self) {
 }
 
 pub fn Campaign.record_hint(edit self) {
-  claim @was_hinted()
+  claim adds_only_this_hint(old self, self)
 
   @hinted.add((@level_index, @deal_number))
+}
+
+// The deal that was being played is now hinted, and every other deal is as it was.
+pub spec fn adds_only_this_hint(before: Campaign, after: Campaign) -> Bool {
+  every deal: (Int, Int) {
+    after.hinted.has(deal)
+      == (before.hinted.has(deal) or deal == (before.level_index, before.deal_number))
+  }
 }
 
 pub fn Campaign.was_hinted(self) -> Bool { @hinted.has((@level_index, @deal_number)) }
 
 // One star is for solving a puzzle, two are for meeting par and three are for a shortest solution.
 pub fn Campaign.stars_for(self, moves: Size) -> Stars {
+  spec is_unaided = not @hinted.has((@level_index, @deal_number))
   claim result >= 1
-  claim (result >= 2) == (moves <= @puzzle().par() and not @was_hinted())
-  claim (result == 3) == (moves <= @solver.fewest_moves(@puzzle().start()) and not @was_hinted())
+  claim (result >= 2) == (moves <= @puzzle().par() and is_unaided)
+  claim (result == 3) == (moves <= @solver.fewest_moves(@puzzle().start()) and is_unaided)
 
   if @was_hinted() { return 1 }
   if moves <= @level().fewest_moves() { 3 } else if moves <= @level().par() { 2 } else { 1 }

@@ -408,3 +408,8 @@ test "the key that closes the help does nothing else" {
   before = each("kkkrk", "kkks")
   expect screen_after(before + "?" + each("?", "\r", escape)) == screen_after(before)
 }
+
+test "no key but h costs a deal its stars" {
+  typed = each("x", "sx", "su", "u", "r\r", "f", "??", "np", "dnp", "kkksx", " " + escape)
+  expect screen_after(typed + end + "kkks").contains("★★★ Solved in 1 move")
+}
