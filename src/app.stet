@@ -125,13 +125,17 @@ pub fn App.let_go(edit self) {
 }
 
 pub fn App.slide(edit self) {
-  claim @game.stack() == (old @game).stack().after(:slide((old self).run().low))
+  claim never panics
+  claim made(:slide((old self).run().low), old self, self)
 
   @play(:slide(@run().low))
 }
 
 pub fn App.slide_toward(edit self, lean: Lean) {
-  claim @game.stack().lean((old self).run().low) == lean
+  spec low = (old self).run().low
+  claim never panics
+  claim @game.stack().lean(low) == lean
+  claim @game == old @game or made(:slide(low), old self, self)
 
   layer = @run().low
   if @game.stack().lean(layer) == lean {
@@ -142,7 +146,8 @@ pub fn App.slide_toward(edit self, lean: Lean) {
 }
 
 pub fn App.flip(edit self) {
-  claim @game.stack() == (old @game).stack().after(:flip((old self).run()))
+  claim never panics
+  claim made(:flip((old self).run()), old self, self)
 
   if @run().size() == 1 {
     @notice = "A flip takes two layers or more. Select them with Space and the arrows."
@@ -157,18 +162,26 @@ pub fn App.lift(edit self) {
 }
 
 pub fn App.drop(edit self) {
+  claim never panics
   claim @game.stack() == (old self).shown_stack()
+  claim if old @hand is :carrying(run) { made(:reinsert(run, old @cursor), old self, self) }
 
   if @hand is :carrying(run) { @play(:reinsert(run, @cursor)) }
 }
 
+// The move was made, and no other. If it changed the stack, it was counted once, and if it solved
+// the puzzle, the player has the stars for that.
+spec fn made(move: Move, before: App, after: App) -> Bool {
+  (game, campaign) = (after.game, after.campaign)
+  next = before.game.stack().after(move)
+  if game.puzzle != before.game.puzzle or game.stack() != next { return false }
+  if next == before.game.stack() { return game.played.stacks == before.game.played.stacks }
+  has_stars = campaign.stars[campaign.level_index] >= campaign.stars_for(game.move_count())
+  game.played.stacks == before.game.played.stacks + [next] and (has_stars or not game.is_solved())
+}
+
 fn App.play(edit self, move: Move) {
-  claim @game.stack() == (old @game).stack().after(move)
-  claim @game.move_count()
-    == (old @game).move_count() + if @game.stack() == (old @game).stack() { 0 } else { 1 }
-  claim if @game.is_solved() {
-    @campaign.stars[@campaign.level_index] >= @campaign.stars_for(@game.move_count())
-  }
+  claim made(move, old self, self)
 
   @hand = :empty
   if not @game.play(move) { @notice = "That changes nothing, so it isn't counted." }
