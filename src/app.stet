@@ -43,12 +43,12 @@ pub type App {
   ] { @game == old @game }
   // Stars are only given for a stack that's solved, and for the count that solved it. They're
   // never taken away.
-  claim every method except [act] {
+  claim every method {
     @campaign.stars == old @campaign.stars
       or (@game.is_solved()
         and @campaign.stars[@campaign.level_index] == @campaign.stars_for(@game.move_count()))
   }
-  claim every method except [act] {
+  claim every method {
     every level, count in @campaign.stars { count >= (old @campaign.stars)[level] }
   }
   // A player who never asks for a hint is never held to one star for it.
