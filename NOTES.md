@@ -1,7 +1,12 @@
 # Notes
 
 ## Open questions about the spec
-None.
+- **Should `n` and `p` work in a window that's too small?** They do, and the message offers them, so
+  that a player whose terminal can't grow can leave a tall level and keep their stars. They abandon
+  the hidden attempt, as they would any other. The alternative is to take only `q` there.
+- **Should the game take the mouse?** It does, by the library's default, and ignores it. So the wheel
+  does nothing, and most terminals select text only with Shift held. If it left the mouse alone, text
+  could be selected as usual, but many terminals would send the wheel as ↑ and ↓.
 
 ## Rules that must always hold
 1. Two touching layers never share a position.
@@ -27,6 +32,8 @@ None.
 - A carried run is only a preview. It can't win until it's dropped, and undo, restart or a change of
   puzzle puts it back.
 - A solved stack takes no more moves until the player undoes one or restarts.
+- A hint or a notice is shown until the next key that the game takes. There's no hint while a run is
+  carried.
 - Changing level abandons the attempt and goes back to deal 1, and the first level follows the last.
 - A level keeps the best stars from any of its deals. A hinted deal stays hinted until the program
   ends.

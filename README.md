@@ -60,18 +60,22 @@ of any size, and for every deal of every level.
 **Playing**
 - The moves that are counted lead from the puzzle's stack to yours, and a move is counted exactly
   when it changes the stack. Pointing, selecting, carrying and hints change neither.
-- A slide or a flip is made on the run in hand, and a drop gives the stack that was previewed.
-  Which layers are in hand, and where the preview puts them, are only tested.
+- A slide or a flip is made on the run in hand, and a drop gives the stack that was previewed. None
+  of them can panic or make a second move, and one that solves the puzzle gives its stars. Which
+  layers are in hand, and where the preview puts them, are only tested.
 - Undo returns to the stack before the last move, and restart to the puzzle's own. Both put back a
   carried run, as does a new puzzle. The cursor and the hand never leave the stack.
 - Stars are only given for a solved stack, and are never taken away. A hinted deal earns one. Any
   other earns at least two exactly when you meet par, and three exactly when you also meet the
-  solver's count. That a hint is held against its own deal, and no other, is only tested.
+  solver's count. A hint is held against its own deal and no other, and no other action counts as
+  one. That the code which passes a key on to its action adds no move or hint is only tested.
 
 ## What's only tested
 - What each key does, and that the screen shows what the proved rules say. The tests read the
   letters, marks, bonds, count, par and stars back from the screen, and compare them with a plain
   model after every key of a long game on each level. They also play every level to its end.
+- That a puzzle which is hidden, by the help or by a window that's too small, changes only by a key
+  that the screen offers.
 - That the solver's counts, behind hints and the third star, are the shortest. The gate checks every
   stack of four small sizes, and a sample of each level. `stet run slow/distances.stet` checks every
   stack of every level, in about five minutes.
