@@ -190,12 +190,10 @@ fn App.play(edit self, move: Move) {
 
 // Points at the next move of a shortest solution from here, and leaves it for the player to make.
 pub fn App.hint(edit self) {
-  require not @game.is_solved()
-
   claim adds_only_this_hint(old @campaign, @campaign)
 
   stack = @game.stack()
-  move = @campaign.solver.best_move(stack) else panic("an unsolved stack has a move that helps")
+  move = @campaign.solver.best_move(stack) else panic("hints are only for unsolved stacks")
   @campaign.record_hint()
   (@hand, @cursor) = match move {
     :slide(layer) => (Hand.empty, layer)
