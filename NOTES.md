@@ -1,12 +1,9 @@
 # Notes
 
 ## Open questions about the spec
-- **Should `n` and `p` work in a window that's too small?** They do, and the message offers them, so
-  that a player whose terminal can't grow can leave a tall level and keep their stars. They abandon
-  the hidden attempt, as they would any other. The alternative is to take only `q` there.
-- **Should the game take the mouse?** It does, by the library's default, and ignores it. So the wheel
-  does nothing, and most terminals select text only with Shift held. If it left the mouse alone, text
-  could be selected as usual, but many terminals would send the wheel as ↑ and ↓.
+- **Should a second game be refused while the save can't even be created?** It isn't, since there's
+  no file to lock, so both play and say "Not saved". Once the file can be made, the first to save
+  there keeps it. The other goes on saying "Not saved" rather than overwrite that progress.
 
 ## Rules that must always hold
 1. Two touching layers never share a position.
@@ -21,30 +18,48 @@
 8. A level and a deal number always give the same puzzle, whatever I did before.
 9. A new deal is never one of the four before it, or the mirror image of one, which is the same
    stack with B and C exchanged.
+10. Leaving a level or the game, and coming back, never changes my stack, my count, what I can undo
+    or the stars that I can earn.
+11. However the game ends, its save opens again, with every star that it had saved.
 
 ## Other rules
 - A slide depends only on the run's lowest layer, which has just one other place to go.
 - Each layer leans left or right of the one below it. A flip keeps the leans at both ends of the
   run, and a reinserted run keeps all of its own.
 - The bottom layer is a fixed seed at A. It counts when the stack is compared with the target.
-- Nothing is saved between runs, and every level is open from the start.
+- Every level is open from the start, and the first follows the last.
 - A move that leaves the stack as it was isn't counted, and nor is one that's been undone.
 - A carried run is only a preview. It can't win until it's dropped, and undo, restart or a change of
   puzzle puts it back.
 - A solved stack takes no more moves until the player undoes one or restarts.
-- A hint or a notice is shown until the next key that the game takes. There's no hint while a run is
-  carried.
-- Changing level abandons the attempt and goes back to deal 1, and the first level follows the last.
-- A level keeps the best stars from any of its deals. A hinted deal stays hinted until the program
-  ends.
-- `d` never runs out, and is as quick at a late deal as at an early one. A stack may come back five
-  or more deals later, and a hint counts only against the deal in which it was asked for.
+- A hint or a notice is shown until the next key that the game takes, but a look at the list of
+  levels leaves it there. There's no hint while a run is carried.
+- Each level remembers its deal, its moves and whether that deal was hinted. On a return, the cursor
+  is on layer 1 with nothing in hand. `d` drops only that level's attempt, and there's no way back to
+  an earlier deal.
+- A level keeps the best stars from any of its deals.
+- `d` never runs out. It, opening a level and starting the game are as quick at a late deal as at an
+  early one. A stack may come back five or more deals later, and a hint counts only against the deal
+  in which it was asked for.
 - A deal that finds no good scramble in 200 tries takes one of five puzzles that its level keeps in
   reserve. So a level needs at least five different stacks.
 - Every deal of a level has the same par, and the same length of shortest solution.
 - From the third level on, slides alone can't meet par.
 - The top layer and the seed have only one neighbor, so they're never marked.
 - Alt and a key count as Esc and then that key, since a terminal sends the same for both.
-- A window that's too small for the whole stack or the help shows the size that it needs instead.
-  Only the keys that lead to another screen work there: `n`, `p`, `q`, and opening or closing the
-  help.
+- The game takes the mouse, and ignores it.
+- A window that's too small for the whole stack, the help or the list shows the size that it needs
+  instead. Only the keys that lead to another screen work there: `q`, opening or closing the help or
+  the list, and `n` and `p` from a puzzle. Enter closes a hidden list, as it does the help.
+- In the list, ↑ ↓, `k` `j`, Home and End move and stop at the ends, Enter opens a level, and `q`
+  quits. Esc, `l` or Enter on the current level go back to the puzzle exactly as it was. Other keys
+  do nothing there, and `l` does nothing in the help.
+- A change is saved before the screen shows it. A save that fails is tried again at each change and
+  on quitting, and the puzzle says "Not saved" until one works.
+- A missing or empty save starts a new game. One that can't be read, is damaged, isn't a save or is
+  in use by another game is refused with one line and exit status 1, and is left as it was.
+- Missing folders are made for `--save` too. With no `--save`, `$XDG_STATE_HOME` or `$HOME`, the game
+  is played without saving.
+- If the last try at saving fails, a line on standard error says why. The exit status is as usual.
+- So that no file can crash the game, a save has at most 16 MB, which is over a million moves, and no
+  deal past 10^15. A larger one is neither read nor written.
