@@ -1,7 +1,9 @@
 // The state of the interface, and what the player can do to it.
-import ./campaign { Campaign, adds_only_this_hint }
+import ./campaign { Campaign, all_as_dealt }
 import ./game { Game }
 import ./glide { Glide }
+import ./levels { levels }
+import ./progress { Progress }
 import ./stack { Lean, Move, Run, Stack }
 
 pub type Hand =
@@ -32,6 +34,7 @@ pub type App {
   claim every method except [
     act,
     change_level,
+    open_level,
     deal_again,
     slide,
     slide_toward,
@@ -52,28 +55,85 @@ pub type App {
     every level, count in @campaign.stars { count >= (old @campaign.stars)[level] }
   }
   // A player who never asks for a hint is never held to one star for it.
-  claim every method except [act, hint] { @campaign.hinted == old @campaign.hinted }
+  claim every method except [act, change_level, open_level, deal_again, hint] {
+    @campaign.is_hinted == old @campaign.is_hinted
+  }
+  // Nothing that's done on one level reaches another.
+  claim every method except [act, change_level, open_level] {
+    @campaign.left == old @campaign.left and @campaign.level_index == old @campaign.level_index
+  }
+  claim every method {
+    if (old @campaign).is_as_dealt() { @campaign.is_as_dealt() }
+  }
 
 pub fn App.new() -> App {
-  campaign = Campaign()
-  App { campaign, game: Game(campaign.puzzle()) }
+  claim result.campaign.is_as_dealt()
+
+  App.resume(Progress())
 }
 
-pub fn App.change_level(edit self, by: Int) {
-  claim is_at_start(self)
+pub fn App.resume(progress: Progress) -> App {
+  require progress.is_playable()
 
-  @campaign.change_level(by)
-  (@game, @cursor, @hand) = first_position(@campaign)
+  claim has_resumed(progress, result)
+  claim if all_as_dealt(progress.attempts) { result.campaign.is_as_dealt() }
+
+  campaign = Campaign(progress)
+  game = match progress.attempts[progress.level_index] {
+    some(attempt) => Game.replayed(campaign.puzzle(), attempt.moves)
+    none => Game(campaign.puzzle())
+  }
+
+  App { campaign, game }
+}
+
+// Every level is as it was left, except that one which is opened for the first time has its first
+// deal. The cursor is on layer 1, with nothing in hand.
+spec fn has_resumed(progress: Progress, app: App) -> Bool {
+  (index, campaign) = (progress.level_index, app.campaign)
+  if campaign.level_index != index or index >= progress.attempts.size { return false }
+  is_as_left = match progress.attempts[index] {
+    some(attempt) => campaign.attempt(app.game.played.moves) == attempt
+    none => campaign.deal_number == 1 and not campaign.is_hinted and is_at_start(app)
+  }
+
+  is_as_left
+    and campaign.left == progress.attempts.with_item_at(index, none)
+    and campaign.stars == progress.stars
+    and app.cursor == 1
+    and app.hand is :empty
+}
+
+// A run that's being carried is only a preview, so it's no part of this.
+pub fn App.progress(self) -> Progress {
+  claim result.is_playable()
+  claim if @campaign.is_as_dealt() { all_as_dealt(result.attempts) }
+
+  @campaign.progress(@game.played.moves)
+}
+
+// The first level comes after the last.
+pub fn App.change_level(edit self, by: Int) {
+  spec level_index = (old @campaign.level_index + by).floor_mod(levels.size)
+  claim has_resumed(Progress { ..(old self).progress(), level_index }, self)
+
+  @open_level((@campaign.level_index + by).floor_mod(levels.size))
+}
+
+pub fn App.open_level(edit self, level_index: Size) {
+  require level_index < levels.size
+
+  claim has_resumed(Progress { ..(old self).progress(), level_index }, self)
+
+  self = App.resume(Progress { ..@progress(), level_index })
 }
 
 pub fn App.deal_again(edit self) {
-  claim is_at_start(self)
+  claim is_at_start(self) and not @campaign.is_hinted
 
   @campaign.deal_again()
-  (@game, @cursor, @hand) = first_position(@campaign)
+  (@game, @cursor, @hand) = (Game(@campaign.puzzle()), 1, :empty)
 }
-
-fn first_position(campaign: Campaign) -> (Game, Size, Hand) { (Game(campaign.puzzle()), 1, :empty) }
 
 spec fn is_at_start(app: App) -> Bool {
   app.hand is :empty and app.game.played.stacks == [app.game.puzzle.start()]
@@ -190,7 +250,7 @@ fn App.play(edit self, move: Move) {
 
 // Points at the next move of a shortest solution from here, and leaves it for the player to make.
 pub fn App.hint(edit self) {
-  claim adds_only_this_hint(old @campaign, @campaign)
+  claim @campaign.is_hinted
 
   stack = @game.stack()
   move = @campaign.solver.best_move(stack) else panic("hints are only for unsolved stacks")

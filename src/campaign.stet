@@ -1,35 +1,63 @@
-// Which puzzle the player is on, and how well they've done on each level since the program started.
+// Which puzzle the player is on, where they left the other levels, and how well they've done.
+import ./attempt { Attempt }
 import ./levels { Level, are_all_different, is_deal_of, levels }
+import ./progress { Progress, Stars }
 import ./puzzle { Puzzle }
 import ./solver { Solver }
-
-pub const max_stars = 3
-
-pub type Stars = Int where 0 <= it <= max_stars
+import ./stack { Move }
 
 pub type Campaign {
   pub readonly level_index: Size,
-  pub readonly deal_number: Int = 1,
+  pub readonly deal_number: Int,
   pub readonly solver: Solver,
   // This level's latest deals, ending with the one that's being played.
-  recent_deals: List<Puzzle>,
+  pub readonly recent_deals: List<Puzzle>,
+  // Whether the player has asked for a hint in this deal.
+  pub readonly is_hinted: Bool,
   // The best for each level, from any of its deals.
   pub readonly stars: List<Stars>,
-  // Each level's index and deal number for which the player has asked for a hint.
-  pub readonly hinted: Set<(Int, Int)> = Set(),
+  // Each level as the player left it. There's none for this level, or one that's never been opened.
+  pub readonly left: List<Attempt?>,
 }
   claim @level_index < levels.size and @solver == solver_for(levels[@level_index])
-  // Any five deals in a row start from five different stacks.
   claim @deal_number >= 1 and @recent_deals.size == min(@deal_number, 5)
-  claim are_all_different(@recent_deals)
-  claim every method except [change_level, deal_again] { @recent_deals == old @recent_deals }
-  claim every puzzle in @recent_deals { is_deal_of(levels[@level_index], @solver, puzzle) }
-  // So the level and the deal's number decide the puzzle, whatever the player did before.
-  claim @recent_deals == deals_up_to(levels[@level_index], @deal_number)
-  // No star is ever taken away, and no hint is forgotten.
+  claim every puzzle in @recent_deals { levels[@level_index].has_shape_of(puzzle) }
+  claim every method except [deal_again] { @recent_deals == old @recent_deals }
+  claim every method {
+    if (old self).is_as_dealt() { @is_as_dealt() }
+  }
+  // Nothing that's done on one level reaches another.
+  claim @left.size == levels.size and @left[@level_index] is none
+  claim every index, slot in @left {
+    if slot is some(attempt) { attempt.fits(levels[index]) }
+  }
+  claim every method { @left == old @left and @level_index == old @level_index }
+  // No star is ever taken away, and no hint is forgotten while its deal lasts.
   claim @stars.size == levels.size
   claim every method except [record_solution] { @stars == old @stars }
-  claim every method { @hinted.has_all(old @hinted) }
+  claim every method except [deal_again, record_hint] { @is_hinted == old @is_hinted }
+
+// Checking this would take every deal from the first, so a campaign that's resumed doesn't. It
+// holds of a new game and after each change to one, and so of any progress that this program made.
+pub spec fn Campaign.is_as_dealt(self) -> Bool {
+  are_as_dealt(levels[@level_index], @deal_number, @recent_deals) and all_as_dealt(@left)
+}
+
+pub spec fn all_as_dealt(attempts: [Attempt?]) -> Bool {
+  every index in 0..min(attempts.size, levels.size) {
+    if attempts[index] is some(attempt) {
+      are_as_dealt(levels[index], attempt.deal_number, attempt.recent_deals)
+    }
+  }
+}
+
+// The level and the deal's number decide the puzzle, whatever the player did before, and any five
+// deals in a row start from five different stacks.
+spec fn are_as_dealt(level: Level, number: Int, deals: [Puzzle]) -> Bool {
+  deals == deals_up_to(level, number)
+    and are_all_different(deals)
+    and every puzzle in deals { is_deal_of(level, solver_for(level), puzzle) }
+}
 
 // The latest deals for a player who does nothing but deal this level again.
 spec fn deals_up_to(level: Level, number: Int) -> [Puzzle] {
@@ -43,10 +71,38 @@ fn fresh_deal(level: Level, number: Int, earlier: [Puzzle]) -> Puzzle? {
   level.deal(solver_for(level), number, earlier)
 }
 
-pub fn Campaign.new() -> Campaign {
-  solver = solver_for(levels[0])
-  first = levels[0].deal(solver, 1)
-  Campaign { level_index: 0, solver, recent_deals: [first], stars: List.filled(levels.size, 0) }
+// Opens the level that the player is on, and deals its first puzzle if it has had none.
+pub fn Campaign.new(progress: Progress) -> Campaign {
+  require progress.is_playable()
+
+  claim result.level_index == progress.level_index and result.stars == progress.stars
+  claim result.left == progress.attempts.with_item_at(progress.level_index, none)
+  claim match progress.attempts[progress.level_index] {
+    some(attempt) => result.attempt(attempt.moves) == attempt
+    none => result.deal_number == 1 and not result.is_hinted
+  }
+
+  claim if all_as_dealt(progress.attempts) { result.is_as_dealt() }
+
+  level = levels[progress.level_index]
+  solver = solver_for(level)
+  var left = copy progress.attempts
+  attempt = left[progress.level_index].take() else Attempt {
+    deal_number: 1,
+    recent_deals: [level.deal(solver, 1)],
+    moves: [],
+    is_hinted: false,
+  }
+
+  Campaign {
+    level_index: progress.level_index,
+    deal_number: attempt.deal_number,
+    solver,
+    recent_deals: attempt.recent_deals,
+    is_hinted: attempt.is_hinted,
+    stars: progress.stars,
+    left,
+  }
 }
 
 fn solver_for(level: Level) -> Solver { Solver(level.target, level.size) }
@@ -55,50 +111,39 @@ pub fn Campaign.level(self) -> read Level { levels[@level_index] }
 
 pub fn Campaign.puzzle(self) -> read Puzzle { @recent_deals[@recent_deals.size - 1] }
 
-// The first level comes after the last.
-pub fn Campaign.change_level(edit self, by: Int) {
-  claim @level_index == (old @level_index + by).floor_mod(levels.size) and @deal_number == 1
+pub fn Campaign.attempt(self, moves: [Move]) -> Attempt {
+  Attempt { deal_number: @deal_number, recent_deals: @recent_deals, moves, is_hinted: @is_hinted }
+}
 
-  @level_index = (@level_index + by).floor_mod(levels.size)
-  level = levels[@level_index]
-  @solver = solver_for(level)
-  @recent_deals = [level.deal(@solver, 1)]
-  @deal_number = 1
+// `moves` are those that have been made in this deal.
+pub fn Campaign.progress(self, moves: [Move]) -> Progress {
+  var attempts = copy @left
+  attempts[@level_index] = @attempt(moves)
+  Progress { level_index: @level_index, attempts, stars: copy @stars }
 }
 
 pub fn Campaign.deal_again(edit self) {
-  claim @level_index == old @level_index and @deal_number == old @deal_number + 1
+  claim @deal_number == old @deal_number + 1 and not @is_hinted
   claim @recent_deals == (old @recent_deals).last_items(4) + [@puzzle()]
 
   earlier = @recent_deals.last_items(4)
   @recent_deals = earlier + [@level().deal(@solver, @deal_number + 1, earlier)]
   @deal_number += 1
+  @is_hinted = false
 }
 
-pub fn Campaign.record_hint(edit self) {
-  claim adds_only_this_hint(old self, self)
-
-  @hinted.add((@level_index, @deal_number))
-}
-
-// The deal that was being played is now hinted, and every other deal is as it was.
-pub spec fn adds_only_this_hint(before: Campaign, after: Campaign) -> Bool {
-  every deal: (Int, Int) {
-    after.hinted.has(deal)
-      == (before.hinted.has(deal) or deal == (before.level_index, before.deal_number))
-  }
-}
-
-pub fn Campaign.was_hinted(self) -> Bool { @hinted.has((@level_index, @deal_number)) }
+pub fn Campaign.record_hint(edit self) { @is_hinted = true }
 
 // One star is for solving a puzzle, two are for meeting par and three are for a shortest solution.
 pub fn Campaign.stars_for(self, moves: Size) -> Stars {
-  spec is_unaided = not @hinted.has((@level_index, @deal_number))
+  spec is_unaided = not @is_hinted
   claim result >= 1
   claim (result >= 2) == (moves <= @puzzle().par() and is_unaided)
-  claim (result == 3) == (moves <= @solver.fewest_moves(@puzzle().start()) and is_unaided)
+  claim if @is_as_dealt() {
+    (result == 3) == (moves <= @solver.fewest_moves(@puzzle().start()) and is_unaided)
+  }
 
-  if @was_hinted() { return 1 }
+  if @is_hinted { return 1 }
   if moves <= @level().fewest_moves() { 3 } else if moves <= @level().par() { 2 } else { 1 }
 }
 

@@ -1,14 +1,18 @@
 import ./helpers { letters, with_mirror_image }
 
+fn Campaign.change_level(edit self, by: Int) {
+  self = Campaign(Progress { ..@progress([]), level_index: @level_index + by })
+}
+
 test "stars are for solving, for meeting par and for the fewest moves" {
-  var campaign = Campaign()
+  var campaign = Campaign(Progress())
   expect [1, 2, 50].map(moves => campaign.stars_for(moves)) == [3, 1, 1]
   campaign.change_level(6)
   expect [2, 3, 4].map(moves => campaign.stars_for(moves)) == [3, 2, 1]
 }
 
 test "a worse attempt takes no stars away, and other levels get none" {
-  var campaign = Campaign()
+  var campaign = Campaign(Progress())
   campaign.change_level(1)
   campaign.record_solution(2)
   campaign.deal_again()
@@ -17,7 +21,7 @@ test "a worse attempt takes no stars away, and other levels get none" {
 }
 
 fn first_deal(level_number: Int) -> Text {
-  var campaign = Campaign()
+  var campaign = Campaign(Progress())
   campaign.change_level(level_number - 1)
   letters(campaign.puzzle().start())
 }
@@ -39,7 +43,7 @@ test first_deal {
 
 test "on every level, no deal is one of the four before it, or the mirror image of one" {
   set_time_limit(120s)
-  var campaign = Campaign(), starts = List<Text>()
+  var campaign = Campaign(Progress()), starts = List<Text>()
   campaign.change_level(each(0..levels.size))
   for _ in 1..=40 {
     start = letters(campaign.puzzle().start())
@@ -60,7 +64,7 @@ type SmallLevel = Int where 0 <= it < 4
 
 test "a level and a deal number give the same puzzle, whatever came before" (steps: List<Step>) {
   set_time_limit(120s)
-  var campaign = Campaign()
+  var campaign = Campaign(Progress())
   for step in steps {
     match step {
       :deal(times) => for _ in 0..times { campaign.deal_again() }
@@ -69,7 +73,7 @@ test "a level and a deal number give the same puzzle, whatever came before" (ste
       :solve => campaign.record_solution(campaign.level().par())
     }
 
-    var fresh = Campaign()
+    var fresh = Campaign(Progress())
     if campaign.level_index > 0 { fresh.change_level(campaign.level_index) }
     for _ in 1..campaign.deal_number { fresh.deal_again() }
     expect campaign.puzzle() == fresh.puzzle()

@@ -9,6 +9,16 @@ pub type Game { pub readonly puzzle: Puzzle, pub readonly played: Trail }
 
 pub fn Game.new(take puzzle: Puzzle) -> Game { Game { puzzle, played: Trail(puzzle.start()) } }
 
+pub fn Game.replayed(take puzzle: Puzzle, moves: [Move]) -> Game {
+  require every move in moves { move.fits(puzzle.start().size()) }
+
+  claim result.puzzle == old puzzle and result.played.moves == moves
+
+  var played = Trail(puzzle.start())
+  for move in moves { played.push(move) }
+  Game { puzzle, played }
+}
+
 pub fn Game.stack(self) -> read Stack { @played.last() }
 
 pub fn Game.move_count(self) -> Size {

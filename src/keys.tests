@@ -42,6 +42,8 @@ type Model {
   hinted: Set<(Int, Int)> = Set(),
   // The stack that each level and deal number started from when it was first seen.
   starts: Map<(Int, Int), Text> = Map(),
+  // The deal and the history of each level that has been left.
+  left: Map<Int, (Int, List<List<Lean>>)> = Map(),
 }
 
 fn spelled(leans: [Lean], alphabet: Str = "ABC") -> Text {
@@ -75,8 +77,8 @@ fn Model.run(self) -> Run {
 fn Model.press(edit self, press: Press) {
   match press {
     :deal => @begin(@level, @deal + 1)
-    :next => @begin((@level + 1) % 12, 1)
-    :previous => @begin((@level + 11) % 12, 1)
+    :next => @go_to((@level + 1) % 12)
+    :previous => @go_to((@level + 11) % 12)
     :enter if @is_won() => @press(:next)
     :escape | :undo | :restart => {
       (@cursor, @anchor, @carried) = (@carried?.low else @cursor, none, none)
@@ -88,7 +90,14 @@ fn Model.press(edit self, press: Press) {
 }
 
 fn Model.begin(edit self, level: Int, deal: Int) {
-  self = Model { level, deal, stars: @stars, hinted: @hinted, starts: @starts }
+  self = Model { level, deal, stars: @stars, hinted: @hinted, starts: @starts, left: @left }
+}
+
+fn Model.go_to(edit self, level: Int) {
+  @left[@level] = (@deal, @history)
+  (deal, history) = copy @left.get_or_insert(level, (1, []))
+  @begin(level, deal)
+  @history = history
 }
 
 fn Model.press_unsolved(edit self, press: Press) {

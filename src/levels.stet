@@ -114,6 +114,11 @@ pub fn Level.par(self) -> Size { @scramble.size }
 // The length of the shortest solution, for any deal.
 pub fn Level.fewest_moves(self) -> Size { @par() - @spare_moves }
 
+// What can be checked of a deal without the level's solver.
+pub fn Level.has_shape_of(self, puzzle: Puzzle) -> Bool {
+  puzzle.target == @target and puzzle.start().size() == @size and puzzle.par() == @par()
+}
+
 pub spec fn is_deal_of(level: Level, solver: Solver, puzzle: Puzzle) -> Bool {
   puzzle.target == level.target
     and puzzle.start().size() == level.size

@@ -2,11 +2,11 @@
 import extra/term_ui as ui
 import extra/tui { Run, Style }
 import ./app { App }
-import ./campaign { Stars, max_stars }
 import ./glide
 import ./help
 import ./keys
 import ./levels { levels }
+import ./progress { Stars, max_stars }
 import ./side_view
 
 const board_columns = 80
@@ -129,7 +129,7 @@ fn verdict(app: App) -> Text {
   }
 
   fewest = app.campaign.level().fewest_moves()
-  comment = if app.campaign.was_hinted() {
+  comment = if app.campaign.is_hinted {
     "Try a new deal without hints."
   } else if moves > fewest {
     "It can be done in {fewest}."

@@ -105,7 +105,8 @@ test "the verdict compares the count with par, and with the shortest solution" {
 
 test "n and p go round the levels, and Enter goes on only from a solved one" {
   expect screen_after(each("n", "kkks\r", "nnp")).contains("2/12  Zinc (2H)")
-  expect screen_after(each("\r", "np", "pn", "dnp")) == screen_after("")
+  expect screen_after(each("\r", "np", "pn")) == screen_after("")
+  expect screen_after("dnp") == screen_after("d")
   expect screen_after("p").contains("12/12")
 }
 
@@ -147,8 +148,8 @@ test "deal 500 is none of the four before it" {
 }
 
 test "a deal is the same after a move and a visit to another level" {
-  expect screen_after("ddsnpdd").contains("(3C), deal 3")
-  expect stack_after("ddsnpdd") == stack_after("dd")
+  expect screen_after("ddsnpdd").contains("(3C), deal 5")
+  expect stack_after("ddsnpdd") == stack_after("dddd")
 }
 
 test "a carried run doesn't win until it's dropped, and is left behind by a new puzzle" {
@@ -401,7 +402,7 @@ test "keys stop when the window shrinks, and work again when it grows" {
 test "a key that's typed ahead doesn't reach a level that turns out not to fit" {
   var app = App.new()
   _ = type_keys(edit app, "psh", (80, 20))
-  expect type_keys(edit app, "") == screen_after("p") and not app.campaign.was_hinted()
+  expect type_keys(edit app, "") == screen_after("p") and not app.campaign.is_hinted
 }
 
 test "the key that closes the help does nothing else" {
@@ -410,6 +411,35 @@ test "the key that closes the help does nothing else" {
 }
 
 test "no key but h costs a deal its stars" {
-  typed = each("x", "sx", "su", "u", "r\r", "f", "??", "np", "dnp", "kkksx", " " + escape)
+  typed = each("x", "sx", "su", "u", "r\r", "f", "??", "np", "ndp", "kkksx", " " + escape)
   expect screen_after(typed + end + "kkks").contains("★★★ Solved in 1 move")
+  expect screen_after("dnp" + home + "s").contains("★★★ Solved in 1 move")
+}
+
+test "a level keeps its stack and its count, and every move can still be undone" {
+  var app = App.new()
+  for (typed, stack, count) in [
+    ("nsk kkkf" + each("np", "pn", "ndshnpp"), "ABACBACAC", 2),
+    ("u", "ABABCACAC", 1),
+    ("u", "ACBCABABA", 0),
+  ] {
+    screen = type_keys(edit app, typed)
+    expect seen.stack_panel(screen).letters == stack and seen.stack_panel(screen).cursor == 1
+    expect screen.contains("Moves {count}")
+  }
+}
+
+test "a solved level is still solved on a return" {
+  expect screen_after("kkks\rp") == screen_after("kkks")
+  expect stack_after("kkks\rpu") == "ABCACABC"
+}
+
+test "a run that was in hand has been put back on a return" {
+  expect screen_after("s" + each("kkk k", "kkk krk") + "np") == screen_after("s")
+}
+
+test "d drops only its own level's attempt and hint" {
+  expect screen_after("sndp") == screen_after("s")
+  expect screen_after("hndpkkks").contains("★☆☆ Solved")
+  expect screen_after("hnpd" + home + "s").contains("★★★ Solved")
 }
