@@ -13,6 +13,12 @@ pub type Hand =
   // The run has been lifted out. The cursor is where its lowest layer would land.
   | carrying(Run)
 
+pub type Page =
+  | puzzle
+  | help
+  // `selected` is the index of the level that the player is pointing at.
+  | list(selected: Size)
+
 pub type App {
   pub readonly campaign: Campaign,
   pub readonly game: Game,
@@ -21,7 +27,7 @@ pub type App {
   pub readonly hand: Hand = :empty,
   // A hint, or why the last key did nothing.
   pub readonly notice: Text = "",
-  pub readonly is_help_open: Bool = false,
+  pub readonly page: Page = :puzzle,
   pub readonly glide: Glide? = none,
 }
   // The puzzle that's played is the one that the stars and the hints are for.
@@ -30,6 +36,7 @@ pub type App {
   claim 1 <= @cursor < @game.stack().size()
   claim if @hand is :selecting(anchor) { 1 <= anchor < @game.stack().size() }
   claim if @hand is :carrying(run) { Move.reinsert(run, @cursor).fits(@game.stack().size()) }
+  claim if @page is :list(selected) { selected < levels.size }
   // Pointing, selecting, carrying and asking for a hint never move a layer or change the count.
   claim every method except [
     act,
@@ -80,7 +87,7 @@ pub fn App.resume(progress: Progress) -> App {
 
   campaign = Campaign(progress)
   game = match progress.attempts[progress.level_index] {
-    some(attempt) => Game.replayed(campaign.puzzle(), attempt.moves)
+    some(attempt) => attempt.game()
     none => Game(campaign.puzzle())
   }
 
@@ -139,7 +146,26 @@ spec fn is_at_start(app: App) -> Bool {
   app.hand is :empty and app.game.played.stacks == [app.game.puzzle.start()]
 }
 
-pub fn App.toggle_help(edit self) { @is_help_open = not @is_help_open }
+pub fn App.open_help(edit self) { @page = :help }
+
+pub fn App.open_list(edit self) {
+  claim self == App { ..old self, page: :list(@campaign.level_index) }
+
+  @page = :list(@campaign.level_index)
+}
+
+// The pointer stops at the first level and at the last.
+pub fn App.move_in_list(edit self, rows: Int) {
+  claim self == App { ..old self, page: @page }
+
+  if @page is :list(selected) { @page = :list((selected + rows).clamp(0, levels.size - 1)) }
+}
+
+pub fn App.close_page(edit self) {
+  claim self == App { ..old self, page: :puzzle }
+
+  @page = :puzzle
+}
 
 // Does what a key asks. A notice lasts until then.
 pub fn App.act(edit self, action: fn(edit App)) {

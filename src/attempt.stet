@@ -15,6 +15,8 @@ pub data Attempt {
 
 pub fn Attempt.puzzle(self) -> read Puzzle { @recent_deals[@recent_deals.size - 1] }
 
+pub fn Attempt.game(self) -> Game { Game.replayed(@puzzle(), @moves) }
+
 pub fn Attempt.fits(self, level: Level) -> Bool {
   @recent_deals.all(puzzle => level.has_shape_of(puzzle))
     and @moves.all(move => move.fits(level.size))

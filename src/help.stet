@@ -19,7 +19,7 @@ const keys = [
   ("u, x", "Undo a move, or restart the puzzle."),
   ("h", "Get a hint. This deal can then earn only one star."),
   ("n, p, d", "Go to the next or previous puzzle, or deal this one anew."),
-  ("q", "Quit."),
+  ("l, q", "List the levels, or quit."),
 ]
 
 pub fn page() {

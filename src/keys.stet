@@ -2,15 +2,30 @@
 import extra/term_ui as ui
 import extra/tui { Key }
 import ./app { App }
+import ./levels { levels }
 
 // No key uses Alt, so Esc and a key that's right behind it are read as two keys.
 pub const options = ui.Options { uses_alt: false }
 
 // The keys to list at the bottom of the screen, with what they do.
 pub fn summary(app: App) -> List<(Str, Str)> {
-  if app.is_help_open { return [("Esc", "back to the puzzle"), ("q", "quit")] }
+  back: List<(Str, Str)> = [("Esc", "back to the puzzle"), ("q", "quit")]
+  match app.page {
+    :puzzle => puzzle_summary(app)
+    :help => back
+    :list(_) => [("↑↓", "level"), ("Enter", "open it")] + back
+  }
+}
+
+fn puzzle_summary(app: App) -> List<(Str, Str)> {
   if app.game.is_solved() {
-    return [("Enter", "next puzzle"), ("x", "try again"), ("d", "new deal"), ("q", "quit")]
+    return [
+      ("Enter", "next puzzle"),
+      ("x", "try again"),
+      ("d", "new deal"),
+      ("l", "levels"),
+      ("q", "quit"),
+    ]
   }
 
   moves: List<(Str, Str)> = [("s", "slide"), ("f", "flip"), ("r", "reinsert")]
@@ -24,26 +39,49 @@ pub fn summary(app: App) -> List<(Str, Str)> {
 
 // What to offer in a window that's too small.
 pub fn ways_out(app: App) -> Str {
-  if app.is_help_open {
-    "Or press Esc to go back, or q to quit."
-  } else {
-    "Or press n or p for another puzzle, or q to quit."
+  match app.page {
+    :puzzle => "Or press n or p for another puzzle, or q to quit."
+    :help | :list(_) => "Or press Esc to go back, or q to quit."
   }
 }
 
 // These keys lead to another screen, so they work even if this one doesn't fit the window.
 pub fn handle_ways_out(edit app: App) {
   if ui.is_pressed(:char('q')) { ui.quit() }
-  on([:char('?')], edit app, App.toggle_help)
-  if app.is_help_open { return on([:escape, :enter], edit app, App.toggle_help) }
-  on([:char('n')], edit app, (edit it) => it.change_level(1))
-  on([:char('p')], edit app, (edit it) => it.change_level(-1))
+  match app.page {
+    :puzzle => {
+      on([:char('?')], edit app, App.open_help)
+      if ui.is_pressed(:char('l')) { app.open_list() }
+      on([:char('n')], edit app, (edit it) => it.change_level(1))
+      on([:char('p')], edit app, (edit it) => it.change_level(-1))
+    }
+    :help => on([:char('?'), :escape, :enter], edit app, App.close_page)
+    :list(_) => if is_any_pressed([:char('l'), :escape, :enter]) { app.close_page() }
+  }
 }
 
 pub fn handle(edit app: App) {
-  handle_ways_out(edit app)
-  if app.is_help_open { return }
+  match app.page {
+    :puzzle => handle_puzzle(edit app)
+    :help => {}
+    :list(selected) => handle_list(edit app, selected)
+  }
 
+  handle_ways_out(edit app)
+}
+
+// The list's keys don't go through App.act, so that a hint is still there afterward.
+fn handle_list(edit app: App, selected: Size) {
+  if is_any_pressed([:up, :char('k')]) { app.move_in_list(-1) }
+  if is_any_pressed([:down, :char('j')]) { app.move_in_list(1) }
+  if ui.is_pressed(:home) { app.move_in_list(-levels.size) }
+  if ui.is_pressed(:end) { app.move_in_list(levels.size) }
+
+  // On the player's own level, Enter is just a way out.
+  if selected != app.campaign.level_index and ui.is_pressed(:enter) { app.open_level(selected) }
+}
+
+fn handle_puzzle(edit app: App) {
   if app.game.is_solved() {
     on([:enter], edit app, (edit it) => it.change_level(1))
   } else {
@@ -80,7 +118,7 @@ fn handle_moves(edit app: App) {
 }
 
 fn on(keys: [Key], edit app: App, action: fn(edit App)) {
-  for key in keys {
-    if ui.is_pressed(key) { app.act(action) }
-  }
+  if is_any_pressed(keys) { app.act(action) }
 }
+
+fn is_any_pressed(keys: [Key]) -> Bool { keys.any(key => ui.is_pressed(key)) }

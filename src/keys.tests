@@ -227,6 +227,10 @@ fn expect_hidden_puzzle_is_safe(app: App, size: (Int, Int)) {
     _ = render(edit trial, edit after)
     if event is :key(:char('n' | 'p'), _) and screen.contains("n or p") {
       expect after.game.puzzle != app.game.puzzle and after.campaign.stars == app.campaign.stars
+    } else if event is :key(:enter, _) and screen.contains("Enter open it") {
+      level = app.campaign.level_index
+      expect after.progress().attempts[level] == app.progress().attempts[level]
+      expect after.campaign.stars == app.campaign.stars
     } else {
       expect after.game == app.game and after.campaign == app.campaign
       expect after.cursor == app.cursor and after.hand == app.hand
@@ -234,14 +238,21 @@ fn expect_hidden_puzzle_is_safe(app: App, size: (Int, Int)) {
   }
 }
 
-// These reach each side of the sizes that the small levels and the help need.
+table Cover          | typed: Str {
+  nothing            | ""
+  help               | "?"
+  list               | "l"
+  list_on_next_level | "lj"
+}
+
+// These reach each side of the sizes that the small levels, the help and the list need.
 type Columns = Int where 78 <= it <= 81
 type Rows = Int where 11 <= it <= 23
 
 test "a puzzle that's out of sight changes only by a key that the screen offers" (
   level: SmallLevel,
   presses: Presses,
-  opens_help: Bool,
+  cover: Cover,
   columns: Columns,
   rows: Rows,
 ) {
@@ -249,6 +260,6 @@ test "a puzzle that's out of sight changes only by a key that the screen offers"
   var app = App.new()
   app.change_level(level)
   for press in presses { _ = type_keys(edit app, press.typed) }
-  if opens_help { _ = type_keys(edit app, "?") }
+  _ = type_keys(edit app, cover.typed)
   expect_hidden_puzzle_is_safe(app, (columns, rows))
 }

@@ -2,9 +2,13 @@
 import ./attempt { Attempt }
 import ./levels { levels }
 
-pub const max_stars = 3
+const max_stars = 3
 
 pub type Stars = Int where 0 <= it <= max_stars
+
+pub fn shown_stars(count: Stars) -> Text { "★".repeat(count) + "☆".repeat(max_stars - count) }
+
+pub fn shown_total(stars: [Stars]) -> Text { "★ {stars.sum()}/{stars.size * max_stars}" }
 
 pub data Progress {
   level_index: Size,

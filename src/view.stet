@@ -5,8 +5,9 @@ import ./app { App }
 import ./glide
 import ./help
 import ./keys
+import ./level_list
 import ./levels { levels }
-import ./progress { Stars, max_stars }
+import ./progress { shown_stars, shown_total }
 import ./side_view
 
 const board_columns = 80
@@ -18,17 +19,22 @@ const rows_around_layers = 5
 pub fn show(edit app: App) {
   ui.with_size((columns, rows) => {
     layers = app.game.stack().size()
-    needed_rows = if app.is_help_open { help.rows } else { layers + rows_around_layers }
+    needed_rows = match app.page {
+      :puzzle => layers + rows_around_layers
+      :help => help.rows
+      :list(_) => level_list.rows
+    }
+
     if columns < board_columns or rows < needed_rows {
       ui.text("Make the window at least {board_columns} by {needed_rows}. {keys.ways_out(app)}")
       return keys.handle_ways_out(edit app)
     }
 
     centered(() => {
-      if app.is_help_open {
-        help.page()
-      } else {
-        board(app, side_view.rows_for(layers, rows - rows_around_layers))
+      match app.page {
+        :puzzle => board(app, side_view.rows_for(layers, rows - rows_around_layers))
+        :help => help.page()
+        :list(selected) => level_list.page(app.progress(), selected)
       }
 
       key_summary(app)
@@ -69,18 +75,16 @@ fn heading(app: App) {
   ui.row(gap: 2, padding: (1, 0), () => {
     ui.label("{campaign.level_index + 1}/{levels.size}", style: Style { dim: true })
     ui.label("{level.title} ({level.target.name}){deal}", style: Style { bold: true })
-    ui.label(stars(campaign.stars[campaign.level_index]), style: Style { color: :yellow })
+    ui.label(shown_stars(campaign.stars[campaign.level_index]), style: Style { color: :yellow })
     ui.spacer()
     ui.label("Moves {app.game.move_count()}", style: Style {
       color: if is_over_par { :red } else { :usual },
     })
 
     ui.label("Par {app.game.puzzle.par()}")
-    ui.label("★ {campaign.stars.sum()}/{levels.size * max_stars}", style: Style { dim: true })
+    ui.label(shown_total(campaign.stars), style: Style { dim: true })
   })
 }
-
-fn stars(count: Stars) -> Text { "★".repeat(count) + "☆".repeat(max_stars - count) }
 
 fn stack_panel(app: App) {
   is_solved = app.game.is_solved()
@@ -137,7 +141,7 @@ fn verdict(app: App) -> Text {
     "There's no shorter way!"
   }
 
-  earned = stars(app.campaign.stars_for(moves))
+  earned = shown_stars(app.campaign.stars_for(moves))
   "{earned} Solved in {moves.with_noun("move", "moves")}, {score}. {comment}"
 }
 

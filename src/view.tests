@@ -324,7 +324,7 @@ test "no keys break the stack, the count or the screen" (level: u8, choices: Lis
     word = letters(app.shown_stack())
     expect not ["AA", "BB", "CC"].any(pair => word.contains(pair))
     expect 1 <= app.run().low and app.run().high < word.size
-    if not app.is_help_open { expect_all_in_view(screen, app) }
+    if app.page is :puzzle { expect_all_in_view(screen, app) }
     if not ["u", "x", "d"].has(key) and not was_solved {
       expect app.game.move_count() == count + if app.game.stack() == before { 0 } else { 1 }
     }
@@ -383,7 +383,7 @@ test "a level or the help that doesn't fit can be left by the keys that it offer
 
 test "q quits from any screen, whether or not it fits" {
   var app = App.new(), session = ui.Session.new(each((80, 24), (20, 5)))
-  session.send_keys(each("", "?", "r", "kkks") + "q")
+  session.send_keys(each("", "?", "l", "r", "kkks") + "q")
   _ = render(edit session, edit app)
   expect session.has_quit()
 }
