@@ -2,6 +2,7 @@
 import random
 import ./helpers { leans_after, leans_of }
 import ./levels { levels }
+import ./save_format
 import ./screen as seen
 import ./stack { Lean, Move, Run }
 import ./typing { keys_for_hint, render, type_keys }
@@ -25,6 +26,8 @@ table Press | typed: Str {
   deal      | "d"
   next      | "n"
   previous  | "p"
+  // The game is saved, ended and started again.
+  reopen    | "q"
 }
 
 const pars = [1, 2, 1, 1, 2, 2, 3, 3, 4, 4, 4, 5]
@@ -79,6 +82,7 @@ fn Model.press(edit self, press: Press) {
     :deal => @begin(@level, @deal + 1)
     :next => @go_to((@level + 1) % 12)
     :previous => @go_to((@level + 11) % 12)
+    :reopen => @go_to(@level)
     :enter if @is_won() => @press(:next)
     :escape | :undo | :restart => {
       (@cursor, @anchor, @carried) = (@carried?.low else @cursor, none, none)
@@ -174,6 +178,12 @@ fn Lockstep.new(level: Int) -> Lockstep {
 
 fn Lockstep.press(edit self, press: Press?) {
   @screen = type_keys(edit @app, press?.typed else "")
+  if press == :reopen {
+    saved = save_format.encode(@app.progress())
+    @app = App.resume(save_format.decode(saved) else panic("the save was refused"))
+    @screen = type_keys(edit @app, "")
+  }
+
   if press is some(pressed) { @model.press(pressed) }
   @model.learn(press, seen.stack_panel(@screen))
   @model.expect_shown(@screen)
@@ -198,7 +208,7 @@ test "a long game on each level agrees with the model" {
     press = rng.choice(Press.all) else panic("there are keys")
 
     // A change of puzzle is rare, so that an attempt has time to get somewhere.
-    if press is :deal | :next | :previous | :restart and rng.below(6) > 0 { continue }
+    if press is :deal | :next | :previous | :restart | :reopen and rng.below(6) > 0 { continue }
     if press is :hint and rng.below(3) > 0 { both.follow_hint() } else { both.press(press) }
   }
 }

@@ -1,4 +1,5 @@
 // All that the player has done, and the level that they're on.
+import bytes { Bytes }
 import ./attempt { Attempt }
 import ./levels { levels }
 
@@ -16,6 +17,8 @@ pub data Progress {
   attempts: List<Attempt?>,
   stars: List<Stars>,
 }
+
+pub Progress is Bytes { is_saved = true }
 
 pub fn Progress.new() -> Progress {
   Progress {

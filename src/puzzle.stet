@@ -1,4 +1,5 @@
 // A faulty stack, its target and the move count to beat.
+import bytes { Bytes }
 import ./crystal { Crystal }
 import ./stack { Stack }
 import ./trail { Trail }
@@ -7,6 +8,8 @@ import ./trail { Trail }
 pub type Puzzle { pub readonly target: Crystal, pub readonly solution: Trail }
   claim @target.matches(@solution.last())
   claim not @target.matches(@solution.first())
+
+pub Puzzle is Bytes
 
 pub fn Puzzle.new(target: Crystal, scramble: Trail) -> Puzzle {
   require target.matches(scramble.first()) and not target.matches(scramble.last())

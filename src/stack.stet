@@ -1,6 +1,8 @@
 // A stack of close-packed atomic layers, numbered up from the seed, which is layer 0.
 part moves
 
+import bytes { Bytes }
+
 // Where a layer's atoms sit, seen from above. Going right, the positions run A, B, C, A and so on.
 pub table Position | letter: Str {
   a                | "A"
@@ -19,6 +21,8 @@ pub table Lean | step: Int {
 pub type Stack { pub readonly offsets: List<Int> }
   claim @offsets.size > 0 and @offsets[0] == 0
   claim every layer in 1..@offsets.size { (@offsets[layer] - @offsets[layer - 1]).abs() == 1 }
+
+pub Stack is Bytes
 
 // Grows a layer on the seed for each lean.
 pub fn Stack.new(leans: [Lean]) -> Stack {

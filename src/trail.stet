@@ -1,5 +1,6 @@
 // A series of moves, with each stack along the way. A scramble, a solution and the player's own
 // attempt are all trails.
+import bytes { Bytes }
 import ./stack { Move, Stack }
 
 pub type Trail { pub readonly stacks: List<Stack>, pub readonly moves: List<Move> }
@@ -7,6 +8,8 @@ pub type Trail { pub readonly stacks: List<Stack>, pub readonly moves: List<Move
   claim @stacks.size == @moves.size + 1
   claim every at in 0..@moves.size { leads_to(@stacks[at], @moves[at], @stacks[at + 1]) }
   claim every stack in @stacks { stack.size() == @stacks[0].size() }
+
+pub Trail is Bytes
 
 spec fn leads_to(from: Stack, move: Move, to: Stack) -> Bool {
   move.fits(from.size()) and from.after(move) == to

@@ -1,0 +1,67 @@
+import ./app { App }
+import ./attempt { Attempt }
+import ./stack { Run }
+import ./typing { type_keys }
+
+// This has stars, a hint, a late deal and each kind of move.
+fn sample() -> Progress {
+  var app = App.new()
+  _ = type_keys(edit app, "dddddhs\rsk kkkfrkk\r")
+  app.progress()
+}
+
+test "a save gives back the progress, and no bytes are a new game" {
+  progress = sample()
+  expect progress.stars[0] == 1 and progress.attempts[1]?.moves.size == 3
+  expect decode(encode(progress)) == progress
+  expect decode("") == Progress()
+}
+
+test "a save that's cut short, made longer or changed in any one byte is refused" {
+  saved = encode(sample())
+  for at in 0..saved.size {
+    expect at == 0 or decode(saved[..at]) is none
+    for bits in [u8(1), 0x80, 0xff] {
+      var changed = copy saved
+      changed[at] ^= bits
+      expect decode(changed) is none
+    }
+  }
+
+  expect decode(saved + [0]) is none and decode(saved + saved) is none
+  expect decode("hello") is none and decode(header) is none and decode([0, 0, 0, 0]) is none
+}
+
+fn with_first_attempt(progress: Progress, attempt: Attempt) -> Progress {
+  Progress { ..progress, attempts: [some(attempt)] + progress.attempts[1..] }
+}
+
+test "a forged save that can't be played is refused" {
+  good = sample()
+  [some(first), some(second), ..] = good.attempts else panic("two levels were opened")
+  for forged in [
+    Progress { ..good, level_index: 12 },
+    Progress { ..good, stars: good.stars[1..] },
+    Progress { ..good, attempts: good.attempts[..2] },
+    with_first_attempt(good, second),
+    with_first_attempt(good, Attempt { ..first, deal_number: Int.max_value() }),
+    with_first_attempt(good, Attempt { ..first, moves: [:slide(8)] }),
+    with_first_attempt(good, Attempt { ..first, moves: [:reinsert(Run { low: 1, high: 2 }, 7)] }),
+  ] {
+    expect decode(encode(forged)) is none
+  }
+}
+
+// A wrong checksum would stop nearly any damage before it reached the rest of the reader.
+test "a save with any one byte forged is refused, or else can be played" {
+  set_time_limit(120s)
+  saved = encode(sample())
+  step = each(u8(1), 2, 0x7f, 0xff)
+  for at in header.size..saved.size - checksum_size {
+    var forged = copy saved[..saved.size - checksum_size]
+    forged[at] = forged[at] +% step
+    forged.put_be32(crc.crc32(0, forged))
+    var app = App.resume(decode(forged) else continue)
+    expect type_keys(edit app, "lluhsdpuhsd").contains("Your stack")
+  }
+}
