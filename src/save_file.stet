@@ -1,0 +1,105 @@
+// The file that holds a save, which only one game may have at a time.
+//
+// The lock is on the file itself. So it holds however the file is named, even in a folder that
+// can't be written, and nothing has to be made beside it.
+import file_details
+import io
+import system { Disk }
+import unix { FileControl }
+
+// This is over a million moves. A file of any size could take more memory than there is.
+const max_bytes = 16 << 20
+
+pub type SaveFile {
+  path: Path,
+  // It's locked. There's none until the file can be created.
+  held: io.File?,
+}
+
+// Returns what the file holds. Fails with :busy if another game has it.
+pub fn SaveFile.open(path: Path) -> (SaveFile, List<u8>) fails io.Error {
+  create_if_missing(path) catch _ {}  // Each write tries again, and reports why it can't.
+  if io.stat(path) is none { return (SaveFile { path, held: none }, []) }
+  file = open_locked(path)
+  contents = file.read_all(max_bytes)
+  (SaveFile { path, held: file }, contents)
+}
+
+// After a crash, the file has all of `contents`, or is as it was. `last` is this game's last save.
+pub fn SaveFile.write(edit self, contents: [u8], last: [u8]) fails io.Error {
+  if contents.size > max_bytes { fail io.error(@path, :too_large) }
+  if not (@held is some(file) and is_at(file, @path)) { @held = reclaim(@path, last) }
+  @replace(contents)
+}
+
+// Another game may have had the file while this one didn't, and its stars mustn't be overwritten.
+fn reclaim(path: Path, last: [u8]) -> io.File {
+  create_if_missing(path)
+  file = open_locked(path)
+  contents = file.read_all(max_bytes)
+  if not contents.is_empty() and contents != last { fail file.error(:changed) }
+  file
+}
+
+// This is `io.save`, except that the new file is locked before it takes the name. Otherwise a
+// second game could get in after each save.
+fn SaveFile.replace(edit self, contents: [u8]) {
+  target = file_details.resolve_link(@path)
+  name = target.name() else fail io.error(@path, :invalid)
+  folder = match take Disk.open_to_change(:path(target)) {
+    :ok(handle) => handle
+    :failed(reason) => fail io.error(@path, reason)
+  }
+
+  draft = match take Disk.draft(folder, name.bytes, :writable, none) {
+    :ok(handle) => io.File.of(handle, @path.display())
+    :failed(reason) => fail io.error(@path, reason)
+  }
+
+  publish(draft, contents) catch e {
+    // A rename that reports a failure may still have happened.
+    if is_at(draft, @path) { @held = draft } else { _ = Disk.unlink(draft.handle) }
+    fail e
+  }
+
+  @held = draft
+  io.sync_parent(target)
+}
+
+fn publish(draft: io.File, contents: [u8]) {
+  draft.lock(0s)
+  draft.write_at(0, contents)
+  draft.sync()
+  match Disk.publish(draft.handle, even_if_canceled: true, stays_open: true) {
+    :done => {}
+    :failed(reason) => fail draft.error(reason)
+    else => fail draft.error(:other)
+  }
+}
+
+fn create_if_missing(path: Path) {
+  if io.stat(path) is not none { return }
+  if path.parent() is some(folder) { io.make_folders(folder) }
+  _ = io.open_to_write(path)
+}
+
+fn open_locked(path: Path) -> io.File {
+  // A file that can only be read can still be played from.
+  file = io.open_to_write(path, create: false) catch _ {
+    match take Disk.open(:path(path), :manage, :default) {
+      :ok(handle) => io.File.of(handle, path.display())
+      :failed(reason) => fail io.error(path, reason)
+    }
+  }
+
+  if file.stat().kind is not :file { fail file.error(:not_file) }
+  file.lock(0s)
+
+  // If it has lost its name already, the game that was holding it has just saved.
+  if not is_at(file, path) { fail file.error(:busy) }
+  file
+}
+
+fn is_at(file: io.File, path: Path) -> Bool {
+  io.stat(path) is some(named) and named.is_same_file(file.stat())
+}
