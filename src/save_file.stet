@@ -79,6 +79,8 @@ fn publish(draft: io.File, contents: [u8]) {
 
 fn create_if_missing(path: Path) {
   if io.stat(path) is not none { return }
+
+  // Check can't trace this and warns, but the limits do allow the folders on the way to the save.
   if path.parent() is some(folder) { io.make_folders(folder) }
   _ = io.open_to_write(path)
 }

@@ -16,7 +16,7 @@ const target_columns = 32
 // The heading, the panels' two borders, the message and the keys.
 const rows_around_layers = 5
 
-pub fn show(edit app: App) {
+pub fn show(edit app: App, is_saved: Bool = true) {
   ui.with_size((columns, rows) => {
     layers = app.game.stack().size()
     needed_rows = match app.page {
@@ -32,7 +32,7 @@ pub fn show(edit app: App) {
 
     centered(() => {
       match app.page {
-        :puzzle => board(app, side_view.rows_for(layers, rows - rows_around_layers))
+        :puzzle => board(app, is_saved, side_view.rows_for(layers, rows - rows_around_layers))
         :help => help.page()
         :list(selected) => level_list.page(app.progress(), selected)
       }
@@ -57,10 +57,10 @@ fn centered(children: fn()) {
   ui.spacer()
 }
 
-fn board(app: App, rows: Size) {
+fn board(app: App, is_saved: Bool, rows: Size) {
   heading(app)
   ui.row(height: :fixed(rows + 2), () => {
-    stack_panel(app)
+    stack_panel(app, is_saved)
     target_panel(app)
   })
 
@@ -86,7 +86,7 @@ fn heading(app: App) {
   })
 }
 
-fn stack_panel(app: App) {
+fn stack_panel(app: App, is_saved: Bool) {
   is_solved = app.game.is_solved()
   scene = side_view.Scene {
     stack: app.shown_stack(),
@@ -96,8 +96,10 @@ fn stack_panel(app: App) {
     glide: app.glide,
   }
 
-  border = Style { color: if is_solved { :green } else { :usual } }
-  ui.panel("Your stack", width: :fill, border_style: border, () => {
+  // The warning goes on the border, since the tallest stack leaves it no row of its own.
+  title = if is_saved { "Your stack" } else { "Your stack · Not saved" }
+  border = Style { color: if is_solved { :green } else if is_saved { :usual } else { :red } }
+  ui.panel(title, width: :fill, border_style: border, () => {
     ui.canvas((edit frame) => side_view.draw(edit frame, scene))
   })
 }

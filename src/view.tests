@@ -443,3 +443,14 @@ test "d drops only its own level's attempt and hint" {
   expect screen_after("hndpkkks").contains("★☆☆ Solved")
   expect screen_after("hnpd" + home + "s").contains("★★★ Solved")
 }
+
+test "Not saved hides nothing else, even beside the tallest stack" {
+  var app = App.new(), session = ui.Session.new((80, 24))
+  usual = type_keys(edit app, each("h", "kkks", "pdh"))
+  unsaved = session
+    .render((edit provider) => with ui.View = edit provider { show(edit app, is_saved: false) })
+    .text()
+  expect unsaved.contains("Not saved") and not usual.contains("Not saved")
+  expect unsaved.lines().filter(line => not line.contains("Your stack"))
+    == usual.lines().filter(line => not line.contains("Your stack"))
+}

@@ -1,6 +1,7 @@
 // Types into the built program, PROGRAM, on a terminal of its own, and checks what it draws.
 //
-// Keep this to starting, a key or two and quitting. Test whole screens with a ui.Session.
+// Keep this to what needs real time, real locks or the real limits. Test whole screens with a
+// ui.Session.
 import exec
 import net
 import settings
@@ -15,34 +16,107 @@ fn wait_for(terminal: net.Conn, edit screen: tui.Pane, text: Str) {
   }
 }
 
-fn main() {
-  program = settings.program("PROGRAM") else panic("PROGRAM isn't set")
+fn program() -> exec.Command { settings.program("PROGRAM") else panic("PROGRAM isn't set") }
+
+// This keeps the save in the script's folder, and away from the real one.
+fn variables() -> List<exec.EnvVar> { [exec.EnvVar { name: "XDG_STATE_HOME", value: "state" }] }
+
+type Player { child: exec.Child, screen: tui.Pane }
+
+fn Player.start(command: exec.Command) -> Player {
   options = exec.Start {
     input: :terminal,
     output: :terminal,
     rows: 24,
     columns: 80,
     input_permit: exec.any_input(),
+    settings: variables(),
   }
 
-  :started(child) = exec.start(program, options) else panic("it didn't start")
-  terminal = Exec.stream(child, :input) else panic("it has no terminal")
-  var screen = tui.Pane.new(80, 24, 0)
-  wait_for(terminal, edit screen, "Moves 0")
-  terminal.add("kkks".bytes)
-  wait_for(terminal, edit screen, "Solved in 1 move")
+  :started(child) = take exec.start(command, options) else panic("it didn't start")
+  Player { child, screen: tui.Pane.new(80, 24, 0) }
+}
 
-  // The last level has the tallest stack, and takes the longest to deal.
-  terminal.add("ph".bytes)
-  wait_for(terminal, edit screen, "4 moves to go")
-  for number in 2..=500 {
-    terminal.add("d".bytes)
-    wait_for(terminal, edit screen, "(21R), deal {number} ")
-  }
+fn Player.press(edit self, keys: Str, expected: Str) {
+  terminal = Exec.stream(@child, :input) else panic("it has no terminal")
+  terminal.add(keys.bytes)
+  wait_for(terminal, edit @screen, expected)
+}
 
+fn Player.expect_stack(self, expected: Str) {
+  panel = @screen.frame(0).text().lines().reversed().filter_map(line => line.split_text("│").get(1))
+  letters =
+    panel.join("").char_list().filter(char => char is 'A'..='C').map(char => "{char}").join("")
+  if letters != expected { panic("the stack is {letters}, and not {expected}") }
+}
+
+fn Player.quit(self) {
+  terminal = Exec.stream(@child, :input) else panic("it has no terminal")
   terminal.add("q".bytes)
 
   // Read to the end, since it can't end while the terminal's buffer is full.
   while tasks.limit_waits(10s, () => terminal.next()) is not none {}
-  if not exec.wait_for_end(child) is :exited(0) { panic("it didn't end cleanly") }
+  if not exec.wait_for_end(@child) is :exited(0) { panic("it didn't end cleanly") }
+}
+
+// How long a game takes to start and show this.
+fn time_to_reopen(expected: Str) -> Duration {
+  began = Clock.monotonic()
+  var player = Player.start(program())
+  player.press("", expected)
+  taken = Clock.monotonic() - began
+  player.quit()
+  taken
+}
+
+fn expect_second_game_refused() {
+  second = exec.run(program(), exec.Start { settings: variables() }, timeout: 10s)
+  if second.code() != 1 or not second.error.contains("in use") { panic("a second game got in") }
+}
+
+fn main() {
+  var first = Player.start(program())
+  first.press("", "Moves 0")
+  first.press("kkks", "Solved in 1 move")
+
+  // The last level has the tallest stack, and takes the longest to deal.
+  first.press("ph", "4 moves to go")
+  _ = Exec.signal(first.child, :kill, false)
+  _ = exec.wait_for_end(first.child)
+  early = time_to_reopen("★ 3/36")
+
+  var dealer = Player.start(program())
+  dealer.press("", "12/12")
+  dealer.press("l", "not started, hinted")
+  dealer.press("l" + "d".repeat(19), "(21R), deal 20 ")
+  for number in 40..=3000 by 20 {
+    // The second game starts while the first is saving.
+    dealer.press("d".repeat(20), "")
+    expect_second_game_refused()
+    dealer.press("", "(21R), deal {number} ")
+  }
+
+  dealer.quit()
+  late = time_to_reopen("deal 3000 ")
+
+  // Dealing from the first would take dozens of times as long.
+  if late > early * 3 + 1s { panic("deal 1 opened in {early}, but deal 3000 took {late}") }
+
+  var last = Player.start(program())
+  last.press("", "q quit")
+  last.expect_stack("ABABABACACBCBCBCABC")
+  last.press("dl", "deal 3001 ")
+  last.press("l", "u undo")
+  last.expect_stack("ABCACACACABABABACBC")
+
+  // The limits in package.stet have to let it make these folders.
+  path = settings.text("PROGRAM") else panic("PROGRAM isn't set")
+  for (keys, expected) in [("kkks", "Solved in 1 move"), ("", "★ 3/36")] {
+    var other = Player.start("{path} --save new/folder/save")
+    other.press("", "1/12")
+    other.press(keys, expected)
+    other.quit()
+  }
+
+  last.quit()
 }

@@ -1,0 +1,244 @@
+// These tests play whole games on a simulated machine, whose disk they share.
+import file_details
+import extra/tui
+import server/scenarios {
+  HostProcess, becomes_true, main_host, read_file_bytes, run_command, start_command, write_file,
+}
+import ./main
+import ./screen as seen
+
+const usual_save = "/home/ann/.local/state/stacking-faults/progress"
+
+fn on_machine(scene: fn()) {
+  scenarios.run(main.main, autostart: false, settings: ["HOME=/home/ann"], scene)
+}
+
+fn screen_of(game: HostProcess) -> Text {
+  var pane = tui.Pane.new(80, 24, 0)
+  _ = pane.push(game.terminal_output().bytes)
+  pane.frame(0).text()
+}
+
+fn start(arguments: Str = "") -> HostProcess {
+  game = start_command(arguments, has_terminal: true)
+  expect becomes_true(1s, () => screen_of(game).contains("Your stack"))
+  game
+}
+
+// Returns the screen once the layers have come to rest.
+fn press(game: HostProcess, typed: Str) -> Text {
+  game.type_text(typed)
+  scenarios.wait(1s)
+  screen_of(game)
+}
+
+fn quit(game: HostProcess, typed: Str = "") {
+  game.type_text(typed + "q")
+  expect game.wait_for_exit(5s) == 0
+}
+
+fn expect_shown(screen: Str, stack: Str, heading: Str) {
+  expect seen.stack_panel(screen).letters == stack and seen.heading(screen) == heading
+  expect not screen.contains("Not saved")
+}
+
+test "a solved level reopens solved, and keeps its stars when it's undone" with scenarios {
+  on_machine(() => {
+    quit(start(), "kkks")
+    game = start()
+    expect_shown(screen_of(game), "ABCABCAB", "1/12 One fault (3C) ★★★ Moves 1 Par 1 ★ 3/36")
+    expect screen_of(game).contains("Solved in 1 move")
+    quit(game, "u")
+    expect_shown(screen_of(start()), "ABCACABC", "1/12 One fault (3C) ★★★ Moves 0 Par 1 ★ 3/36")
+  })
+}
+
+test "however the game ends, it reopens on the same level with every move to undo" with scenarios {
+  on_machine(() => {
+    ending = start()
+    shown = press(ending, "nsk kkkfnp")
+    expect_shown(shown, "ABACBACAC", "2/12 Zinc (2H) ☆☆☆ Moves 2 Par 2 ★ 0/36")
+    match each(0..6) {
+      0 => ending.type_text("q")
+      1 => ending.type_text("\x03")
+      2 => ending.signal(:hup)
+      3 => ending.signal(:term)
+      4 => ending.signal(:kill)
+      else => scenarios.power_loss()
+    }
+
+    scenarios.wait(1s)
+    game = start()
+    expect screen_of(game) == shown and seen.stack_panel(shown).cursor == 1
+    expect_shown(press(game, "u"), "ABABCACAC", "2/12 Zinc (2H) ☆☆☆ Moves 1 Par 2 ★ 0/36")
+    expect_shown(press(game, "u"), "ACBCABABA", "2/12 Zinc (2H) ☆☆☆ Moves 0 Par 2 ★ 0/36")
+  })
+}
+
+test "dealing goes on from where it was" with scenarios {
+  on_machine(() => {
+    quit(start(), "dddn")
+    game = start()
+    expect_shown(
+      press(game, "p"),
+      "ACABCABC",
+      "1/12 One fault (3C), deal 4 ☆☆☆ Moves 0 Par 1 ★ 0/36",
+    )
+    expect_shown(
+      press(game, "d"),
+      "ABCBCABC",
+      "1/12 One fault (3C), deal 5 ☆☆☆ Moves 0 Par 1 ★ 0/36",
+    )
+  })
+}
+
+test "a hint that was shown counts after a kill" with scenarios {
+  on_machine(() => {
+    killed = start()
+    killed.type_text("h")
+    expect becomes_true(1s, () => screen_of(killed).contains("1 move to go"))
+    killed.signal(:kill)
+    game = start()
+    expect press(game, "kkks").contains("★☆☆ Solved")
+    expect seen.stack_panel(press(game, "d")).letters == "ABCABCAC"
+    expect press(game, "\x1b[Hs").contains("★★★ Solved")
+  })
+}
+
+test "a carried run isn't saved, even where it would win" with scenarios {
+  on_machine(() => {
+    game = start()
+    carried = press(game, "nnnkkk krkkk")
+    expect seen.stack_panel(carried).letters == "ACABACABAC" and press(game, "l\x1b") == carried
+    quit(game)
+    screen = screen_of(start())
+    expect_shown(screen, "ACABCBACAC", "4/12 Lanthanum (4H) ☆☆☆ Moves 0 Par 1 ★ 0/36")
+    expect seen.stack_panel(screen).held.is_empty()
+  })
+}
+
+test "the save is where the option or the variables say" with scenarios {
+  on_machine(() => {
+    places = [
+      ("", usual_save),
+      ("XDG_STATE_HOME=", usual_save),
+      ("XDG_STATE_HOME=/state", "/state/stacking-faults/progress"),
+      ("XDG_STATE_HOME=/state --save new/bob", "new/bob"),
+      ("--save bob", "bob"),
+    ]
+
+    (arguments, path) = places[each(0..places.size)]
+    quit(start(arguments), "s")
+    for (_, other) in places {
+      expect (read_file_bytes(other) is not none) == (other == path)
+    }
+
+    expect screen_of(start(arguments)).contains("Moves 1")
+  })
+}
+
+// Returns the one line that says why.
+fn refusal() -> Text {
+  before = read_file_bytes(usual_save)
+  result = run_command("")
+  expect result.exit_code == 1 and result.stdout.is_empty() and result.stderr.lines().size == 1
+  expect result.stderr.contains(usual_save) and read_file_bytes(usual_save) == before
+  result.stderr
+}
+
+test "a damaged save is refused and left as it was, and an empty one is a new game" with scenarios {
+  on_machine(() => {
+    quit(start(), "nsk kkkf")
+    saved = read_file_bytes(usual_save) else panic("there's no save")
+    var changed = copy saved
+    changed[saved.size / 2] ^= 1
+    for damaged in [copy saved[..saved.size / 2], changed, copy "hello".bytes] {
+      write_file(usual_save, damaged)
+      expect refusal().contains("damaged")
+    }
+
+    write_file(usual_save, "")
+    expect_shown(screen_of(start()), "ABCACABC", "1/12 One fault (3C) ☆☆☆ Moves 0 Par 1 ★ 0/36")
+  })
+}
+
+test "a second game is refused on the same file, and not on another" with scenarios {
+  on_machine(() => {
+    game = start()
+    expect refusal().contains("in use")
+    _ = press(game, "kkks")
+    expect refusal().contains("in use")
+    other = screen_of(start("--save {usual_save}2"))
+    expect_shown(other, "ABCACABC", "1/12 One fault (3C) ☆☆☆ Moves 0 Par 1 ★ 0/36")
+  })
+}
+
+test "games that start while one is saving are all refused" with scenarios {
+  on_machine(() => {
+    game = start()
+    simulate(only: [], () => {
+      game.type_text("sss")
+      others = [start_command("", has_terminal: true), start_command("", has_terminal: true)]
+      for other in others { expect other.wait_for_exit(5s) == 1 }
+    })
+
+    expect_shown(press(game, ""), "ACABABCA", "1/12 One fault (3C) ☆☆☆ Moves 3 Par 1 ★ 0/36")
+  })
+}
+
+fn set_mode(folder: Path, mode: Int) {
+  main_host().run_function(() => {
+    io.make_folders(folder)
+    file_details.chmod(folder, mode)
+  })
+}
+
+test "a game that can't save says so until a change is saved" with scenarios {
+  on_machine(() => {
+    set_mode("locked", 0o555)
+    game = start("--save locked/save")
+    expect screen_of(game).contains("Not saved")
+    expect press(game, "kkks").contains(each("★★★ Solved in 1 move", "Not saved"))
+    set_mode("locked", 0o755)
+    heading = "2/12 Zinc (2H) ☆☆☆ Moves 0 Par 2 ★ 3/36"
+    expect_shown(press(game, "\r"), "ACBCABABA", heading)
+    quit(game)
+    expect_shown(screen_of(start("--save locked/save")), "ACBCABABA", heading)
+  })
+}
+
+test "a save that fails later on is tried again on quitting" with scenarios {
+  on_machine(() => {
+    game = start("--save locked/save")
+    set_mode("locked", 0o555)
+    expect press(game, "kkks").contains("Not saved")
+    can_save = each(true, false)
+    if can_save { set_mode("locked", 0o755) }
+    game.type_text(each("q", "\x03"))
+    expect game.wait_for_exit(5s) is not none
+    expect game.terminal_output().contains("wasn't saved") == not can_save
+    expect screen_of(start("--save locked/save"))
+      .contains(if can_save { "★ 3/36" } else { "★ 0/36" })
+  })
+}
+
+test "whatever fails, the save opens again with all that the screen showed as saved"
+    with scenarios {
+  set_time_limit(120s)
+  on_machine(() => {
+    game = start()
+    _ = press(game, "kkks\r")
+    simulate(() => {
+      game.type_text("s")
+      scenarios.wait(1s)
+    })
+
+    shown = screen_of(game)
+    scenarios.power_loss()
+    reopened = screen_of(start())
+    expect reopened.contains("2/12") and reopened.contains("★ 3/36")
+    if shown.contains("Moves 1") and not shown.contains("Not saved") {
+      expect reopened.contains("Moves 1")
+    }
+  })
+}
