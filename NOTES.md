@@ -60,6 +60,8 @@
   in use by another game is refused with one line and exit status 1, and is left as it was.
 - Missing folders are made for `--save` too. With no `--save`, `$XDG_STATE_HOME` or `$HOME`, the game
   is played without saving.
+- On a disk that has no locks, a second game isn't refused, but can't overwrite the first one's
+  progress.
 - If the last try at saving fails, a line on standard error says why. The exit status is as usual.
 - So that no file can crash the game, a save has at most 16 MB, which is over a million moves, and no
   deal past 10^15. A larger one is neither read nor written.

@@ -67,7 +67,7 @@ fn SaveFile.replace(edit self, contents: [u8]) {
 }
 
 fn publish(draft: io.File, contents: [u8]) {
-  draft.lock(0s)
+  lock(draft)
   draft.write_at(0, contents)
   draft.sync()
   match Disk.publish(draft.handle, even_if_canceled: true, stays_open: true) {
@@ -79,10 +79,11 @@ fn publish(draft: io.File, contents: [u8]) {
 
 fn create_if_missing(path: Path) {
   if io.stat(path) is not none { return }
-
-  // Check can't trace this and warns, but the limits do allow the folders on the way to the save.
-  if path.parent() is some(folder) { io.make_folders(folder) }
-  _ = io.open_to_write(path)
+  _ = io.open_to_write(path) catch io.Error { reason: :missing, .. } {
+    // Check can't trace this and warns, but the limits do let it make the folders above the save.
+    if path.parent() is some(folder) { io.make_folders(folder) }
+    io.open_to_write(path)
+  }
 }
 
 fn open_locked(path: Path) -> io.File {
@@ -94,12 +95,21 @@ fn open_locked(path: Path) -> io.File {
     }
   }
 
-  if file.stat().kind is not :file { fail file.error(:not_file) }
-  file.lock(0s)
+  kind = file.stat().kind
+  if kind is not :file {
+    fail file.error(if kind is :folder { :is_folder } else { :not_file })
+  }
+
+  lock(file)
 
   // If it has lost its name already, the game that was holding it has just saved.
   if not is_at(file, path) { fail file.error(:busy) }
   file
+}
+
+// On a disk with no locks, a second game isn't refused, but `reclaim` still stops it from saving.
+fn lock(file: io.File) {
+  file.lock(0s) catch io.Error { reason: :unsupported, .. } {}
 }
 
 fn is_at(file: io.File, path: Path) -> Bool {

@@ -46,7 +46,7 @@ test "a save that can only be read is opened and locked, and is written once tha
 test "a file that can't be read isn't taken for a missing one" {
   io.make_folders("a")
   io.save("a/save", "one")
-  expect SaveFile.open("a") fails io.Error { .. }
+  expect SaveFile.open("a") fails io.Error { reason: :is_folder, .. }
   file_details.chmod(each("a", "a/save"), 0o200)
   expect SaveFile.open("a/save") fails io.Error { reason: :denied, .. }
 }
@@ -64,6 +64,15 @@ test "a game that couldn't create the file never overwrites another's save" {
 
   expect late.write("late", "start") fails io.Error { reason: :changed, .. }
   expect SaveFile.open("a/save").1 == "other".bytes
+}
+
+test "a disk with no locks is saved to, by only one of two games" {
+  Fs.has_flock = false
+  var (first, _) = SaveFile.open("save")
+  var (second, _) = SaveFile.open("save")
+  first.write("first", "start")
+  expect second.write("second", "start") fails io.Error { reason: :changed, .. }
+  expect io.read("save") == "first".bytes
 }
 
 test "a save that's removed, or replaced by a copy, is written and locked again" {

@@ -118,5 +118,10 @@ fn main() {
     other.quit()
   }
 
+  var beside = Player.start("{path} --save new/folder/../save")
+  beside.press("", "q quit")
+  if beside.screen.frame(0).text().contains("Not saved") { panic("a path with .. wasn't saved") }
+  beside.quit()
+
   last.quit()
 }
