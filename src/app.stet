@@ -5,6 +5,7 @@ import ./glide { Glide }
 import ./levels { levels }
 import ./progress { Progress }
 import ./stack { Lean, Move, Run, Stack }
+import ./trail
 
 pub type Hand =
   | empty
@@ -113,10 +114,26 @@ spec fn has_resumed(progress: Progress, app: App) -> Bool {
 
 // A run that's being carried is only a preview, so it's no part of this.
 pub fn App.progress(self) -> Progress {
+  claim never panics
   claim result.is_playable()
+  claim result.level_index == @campaign.level_index and result.stars == @campaign.stars
+  claim result.attempts.with_item_at(result.level_index, none) == @campaign.left
   claim if @campaign.is_as_dealt() { all_as_dealt(result.attempts) }
 
   @campaign.progress(@game.played.moves)
+}
+
+// Whatever the player did in between, a level that's as they left it has the same puzzle, the same
+// stacks to undo through, and the same stars for any count.
+pub proof fn coming_back_changes_nothing(before: App, later: Progress, after: App, count: Size) {
+  require later.is_playable() and later.level_index == before.campaign.level_index
+  require later.attempts[later.level_index] == before.progress().attempts[later.level_index]
+  require has_resumed(later, after)
+
+  claim after.game == before.game
+  claim after.campaign.stars_for(count) == before.campaign.stars_for(count)
+
+  trail.moves_decide_the_stacks(after.game.played, before.game.played)
 }
 
 // The first level comes after the last.

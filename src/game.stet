@@ -12,6 +12,7 @@ pub fn Game.new(take puzzle: Puzzle) -> Game { Game { puzzle, played: Trail(puzz
 pub fn Game.replayed(take puzzle: Puzzle, moves: [Move]) -> Game {
   require every move in moves { move.fits(puzzle.start().size()) }
 
+  claim never panics
   claim result.puzzle == old puzzle and result.played.moves == moves
 
   var played = Trail(puzzle.start())

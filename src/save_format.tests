@@ -1,6 +1,6 @@
 import ./app { App }
 import ./attempt { Attempt }
-import ./stack { Run }
+import ./stack { Run, Stack }
 import ./typing { type_keys }
 
 // This has stars, a hint, a late deal and each kind of move.
@@ -64,4 +64,17 @@ test "a save with any one byte forged is refused, or else can be played" {
     var app = App.resume(decode(forged) else continue)
     expect type_keys(edit app, "lluhsdpuhsd").contains("Your stack")
   }
+}
+
+// This is written as a Stack is, but can hold any numbers.
+data ForgedStack is bytes.Bytes { offsets: List<Int> }
+
+test "a forged stack is refused, however far apart its layers are" {
+  expect bytes.try_decode<Stack>(bytes.encode(ForgedStack { offsets: [0, -1] })) is not none
+  offsets: List<Int> = [
+    0,
+    each(0, 2, Int.min_value(), Int.max_value()),
+    each(-1, 1, Int.min_value()),
+  ]
+  expect bytes.try_decode<Stack>(bytes.encode(ForgedStack { offsets })) is none
 }

@@ -20,7 +20,12 @@ pub table Lean | step: Int {
 // zigzag of the side view.
 pub type Stack { pub readonly offsets: List<Int> }
   claim @offsets.size > 0 and @offsets[0] == 0
-  claim every layer in 1..@offsets.size { (@offsets[layer] - @offsets[layer - 1]).abs() == 1 }
+  claim every layer in 1..@offsets.size { distance(@offsets[layer], @offsets[layer - 1]) == 1 }
+
+// Reading a save checks this, and `abs` could overflow on a forged one.
+spec fn distance(one: Int, other: Int) -> Int {
+  if one < other { other - one } else { one - other }
+}
 
 pub Stack is Bytes
 
