@@ -64,15 +64,5 @@ pub proof fn moves_decide_the_stacks(one: Trail, other: Trail) {
 
   claim one == other
 
-  prove every at in 0..one.stacks.size { one.stacks[at] == other.stacks[at] } by {
-    agree_at(one, other, at)
-  }
-}
-
-proof fn agree_at(one: Trail, other: Trail, at: Size) {
-  require one.first() == other.first() and one.moves == other.moves, at < one.stacks.size
-
-  claim one.stacks[at] == other.stacks[at]
-
-  if at > 0 { agree_at(one, other, at - 1) }
+  prove every at in 0..one.stacks.size { one.stacks[at] == other.stacks[at] }
 }
