@@ -63,5 +63,5 @@
 - On a disk that has no locks, a second game isn't refused, but can't overwrite the first one's
   progress.
 - If the last try at saving fails, a line on standard error says why. The exit status is as usual.
-- So that no file can crash the game, a save has at most 16 MB, which is over a million moves, and no
-  deal past 10^15. A larger one is neither read nor written.
+- So that no file can crash the game, a save has at most 4 MB, which is several hundred thousand
+  moves. A larger one is neither read nor written. One whose deal is past 10^15 counts as damaged.

@@ -7,8 +7,8 @@ import io
 import system { Disk }
 import unix { FileControl }
 
-// This is over a million moves. A file of any size could take more memory than there is.
-const max_bytes = 16 << 20
+// This is about a million slides, which take nearly a gigabyte to play from.
+const max_bytes = 4 << 20
 
 pub type SaveFile {
   path: Path,
