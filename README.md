@@ -8,8 +8,7 @@ along.
     stet build
     tmp/main
 
-It needs a UTF-8 terminal of 80 by 24, and saves nothing. To solve the first puzzle, press ↑ three
-times and then `s`.
+It needs a UTF-8 terminal of 80 by 24. To solve the first puzzle, press ↑ three times and then `s`.
 
 ## Playing
 The side view joins one atom of each layer into a zigzag. A ◆ marks each layer whose two neighbors
@@ -26,15 +25,31 @@ renamed, so a mirror image of the target counts.
 | `u`, `x` | Undo a move, or restart |
 | `h` | Get a hint. That deal can then earn only one star |
 | `n`, `p`, `d` | Go to the next or previous level, or deal this one anew |
+| `l` | List the levels, with their stars and where each stands. Enter opens one |
 | `?`, `q` | Help, and quit |
 
 Twelve levels lead from one fault in 8 layers to a 21-layer repeat. Par is the number of moves that
 scrambled the stack, and in five of the later levels it can be beaten. You get one star for solving
 a puzzle, two for meeting par, and three if there's no shorter way.
 
+## Your progress
+Each level remembers its deal, your moves and whether you took a hint. The game saves all that as you
+play, with your stars and the level that you're on, and opens there next time.
+
+The save is `stacking-faults/progress` under `$XDG_STATE_HOME`, or under `~/.local/state` if that's
+unset or empty. `--save FILE` uses another file, so that two people can share a computer. **To start
+afresh,** quit the game and delete the file:
+
+    rm "${XDG_STATE_HOME:-$HOME/.local/state}/stacking-faults/progress"
+
+The game won't start on a save that's damaged or can't be read, or that another game is using, and
+leaves that file as it is. If it can't write the save, you can still play, and the screen says "Not
+saved" until it can.
+
 ## What's proved
-The proofs stop short of the keyboard, the screen and the solver's distances. They hold for stacks
-of any size, and for every deal of every level.
+The proofs stop short of the keyboard, the screen, the disk and the solver's distances. They hold for
+stacks of any size, and for every deal of every level. What they say of dealing and of the third star
+holds for a new game and all that follows from it, but not for a save that's been carefully forged.
 
 **Stacks and moves**
 - Two touching layers never share a position.
@@ -70,12 +85,28 @@ of any size, and for every deal of every level.
   solver's count. A hint is held against its own deal and no other, and no other action counts as
   one. That the code which passes a key on to its action adds no move or hint is only tested.
 
+**Coming back**
+- A level that you come back to has the same puzzle, stack and count, the same moves to undo, and
+  the same stars to earn. The cursor is on layer 1, with nothing in hand.
+- Playing or dealing on one level changes no other, and nor does going to another level. Opening
+  the list, moving through it and closing it leave the puzzle exactly as it was.
+- The bytes of a save give back exactly the progress that they were made from, up to deal 10^15.
+  With any one byte changed, they're refused.
+- No bytes can make the code that decodes a save panic. Whatever it accepts is checked to have
+  puzzles of each level's target, size and par, and moves that fit them.
+
 ## What's only tested
 - What each key does, and that the screen shows what the proved rules say. The tests read the
   letters, marks, bonds, count, par and stars back from the screen, and compare them with a plain
-  model after every key of a long game on each level. They also play every level to its end.
-- That a puzzle which is hidden, by the help or by a window that's too small, changes only by a key
-  that the screen offers.
+  model after every key of a long game on each level, which is often left and reopened. They also
+  play every level to its end, and read the list's rows.
+- That a puzzle which is hidden, by the help, the list or a window that's too small, changes only by
+  a key that the screen offers.
+- All that happens on the disk: that a change is saved before it's shown, that a kill, a power cut or
+  a failing disk leaves a whole save, that a second game is refused, and when "Not saved" shows.
+  These run on a simulated machine. test/run.stet also kills the built program, starts others while
+  it's saving, and times reopening it at deal 3,000.
+- That a save which is cut short is refused, and that a forged one which is accepted can be played.
 - That the solver's counts, behind hints and the third star, are the shortest. The gate checks every
   stack of four small sizes, and a sample of each level. `stet run slow/distances.stet` checks every
   stack of every level, in about five minutes.
@@ -90,8 +121,11 @@ of any size, and for every deal of every level.
 | crystal | A target, and what matches it |
 | trail, puzzle, game | A series of moves, a puzzle with its solution, and an attempt at one |
 | solver, levels, campaign | Shortest solutions, the levels and their scrambles, and the latest deals and stars |
+| attempt, progress | What one level remembers, and all that's saved |
+| save_format, save_file, saver | A save's bytes, its file and lock, and when it's written |
 | app, keys | The state of the interface, and what each key does to it |
-| view, side_view, glide, help | The screen |
-| main | Taking over the terminal |
+| view, side_view, glide, help, level_list | The screen |
+| main | Opening the save, and taking over the terminal |
 
 Tests share helpers.tests for stacks, typing.tests to press keys and screen.tests to read a screen.
+saved/ is `stet accept`'s record of the types in a save, so that a later change can't lose old ones.
