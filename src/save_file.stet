@@ -5,7 +5,6 @@
 import file_details
 import io
 import system { Disk }
-import unix { FileControl }
 
 // This is about a million slides, which take nearly a gigabyte to play from.
 const max_bytes = 4 << 20

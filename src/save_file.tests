@@ -1,5 +1,5 @@
 import system { FakeDisk }
-import unix { FileInfo }
+import unix { FileControl, FileInfo }
 
 with Fs, Disk, FileInfo, FileControl = FakeDisk.new()
 

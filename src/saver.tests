@@ -242,3 +242,16 @@ test "whatever fails, the save opens again with all that the screen showed as sa
     }
   })
 }
+
+test "a signal in the middle of a slow save loses nothing" with scenarios {
+  on_machine(() => {
+    game = start()
+    scenarios.set_disk_fault(:slow(200ms))
+    game.type_text("kkks")
+    scenarios.wait(each(50ms, 150ms, 250ms, 350ms))
+    game.signal(each(:hup, :term))
+    expect game.wait_for_exit(10s) is not none
+    scenarios.set_disk_fault(:ok)
+    expect_shown(screen_of(start()), "ABCABCAB", "1/12 One fault (3C) ★★★ Moves 1 Par 1 ★ 3/36")
+  })
+}
