@@ -1,9 +1,7 @@
 # Notes
 
 ## Open questions about the spec
-- **Should a second game be refused while the save can't even be created?** It isn't, since there's
-  no file to lock, so both play and say "Not saved". Once the file can be made, the first to save
-  there keeps it. The other goes on saying "Not saved" rather than overwrite that progress.
+None.
 
 ## Rules that must always hold
 1. Two touching layers never share a position.
@@ -21,6 +19,9 @@
 10. Leaving a level or the game, and coming back, never changes my stack, my count, what I can undo
     or the stars that I can earn.
 11. However the game ends, its save opens again, with every star that it had saved.
+12. Taking back a `d` gives me exactly the attempt that it dropped.
+13. Taking back a `d` never gives a star or takes one away, and a deal that was hinted still earns
+    only one.
 
 ## Other rules
 - A slide depends only on the run's lowest layer, which has just one other place to go.
@@ -35,8 +36,14 @@
 - A hint or a notice is shown until the next key that the game takes, but a look at the list of
   levels leaves it there. There's no hint while a run is carried.
 - Each level remembers its deal, its moves and whether that deal was hinted. On a return, the cursor
-  is on layer 1 with nothing in hand. `d` drops only that level's attempt, and there's no way back to
-  an earlier deal.
+  is on layer 1 with nothing in hand. `d` drops only that level's attempt.
+- `u` or Backspace takes back a `d` until a move is counted or a hint is taken in the new deal. That
+  ends the chance for good, even if the move is undone, and nothing else does. So by rule 10, each
+  level keeps its own chance through a visit to another, and in the save.
+- Several `d`s with no counted move or hint between them are taken back as one. After each, a notice
+  names the deal that `u` returns to. There, the cursor is on layer 1 with nothing in hand.
+- After it's taken back, `d` goes on from the deal that was returned to, so the deals that were passed
+  over come again. The "four before it" in rule 9 go by the deals' numbers.
 - A level keeps the best stars from any of its deals.
 - `d` never runs out. It, opening a level and starting the game are as quick at a late deal as at an
   early one. A stack may come back five or more deals later, and a hint counts only against the deal
@@ -60,6 +67,8 @@
   in use by another game is refused with one line and exit status 1, and is left as it was.
 - Missing folders are made for `--save` too. With no `--save`, `$XDG_STATE_HOME` or `$HOME`, the game
   is played without saving.
+- While the save can't be created, a second game isn't refused, and both say "Not saved". Once it can
+  be, the first to save there keeps it, and the other doesn't overwrite that progress.
 - On a disk that has no locks, a second game isn't refused, but can't overwrite the first one's
   progress.
 - If the last try at saving fails, a line on standard error says why. The exit status is as usual.
