@@ -33,6 +33,8 @@ pub type App {
 }
   // The puzzle that's played is the one that the stars and the hints are for.
   claim @game.puzzle == @campaign.puzzle()
+  // A new deal can only be taken back before its first move, so going back never loses one.
+  claim if @campaign.dropped is not none { @game.move_count() == 0 }
   // The cursor and the hand stay on the stack's layers, and off the seed.
   claim 1 <= @cursor < @game.stack().size()
   claim if @hand is :selecting(anchor) { 1 <= anchor < @game.stack().size() }
@@ -63,7 +65,7 @@ pub type App {
     every level, count in @campaign.stars { count >= (old @campaign.stars)[level] }
   }
   // A player who never asks for a hint is never held to one star for it.
-  claim every method except [act, change_level, open_level, deal_again, hint] {
+  claim every method except [act, change_level, open_level, deal_again, undo, hint] {
     @campaign.is_hinted == old @campaign.is_hinted
   }
   // Nothing that's done on one level reaches another.
@@ -102,7 +104,10 @@ spec fn has_resumed(progress: Progress, app: App) -> Bool {
   if campaign.level_index != index or index >= progress.attempts.size { return false }
   is_as_left = match progress.attempts[index] {
     some(attempt) => campaign.attempt(app.game.played.moves) == attempt
-    none => campaign.deal_number == 1 and not campaign.is_hinted and is_at_start(app)
+    none => campaign.deal_number == 1
+      and not campaign.is_hinted
+      and campaign.dropped is none
+      and is_at_start(app)
   }
 
   is_as_left
@@ -155,8 +160,9 @@ pub fn App.open_level(edit self, level_index: Size) {
 pub fn App.deal_again(edit self) {
   claim is_at_start(self) and not @campaign.is_hinted
 
-  @campaign.deal_again()
+  way_back = @campaign.deal_again(@game.played.moves)
   (@game, @cursor, @hand) = (Game(@campaign.puzzle()), 1, :empty)
+  @notice = "Press u to go back to deal {way_back}."
 }
 
 spec fn is_at_start(app: App) -> Bool {
@@ -287,7 +293,12 @@ fn App.play(edit self, move: Move) {
   claim made(move, old self, self)
 
   @hand = :empty
-  if not @game.play(move) { @notice = "That changes nothing, so it isn't counted." }
+  if @game.play(move) {
+    @campaign.record_move()
+  } else {
+    @notice = "That changes nothing, so it isn't counted."
+  }
+
   if @game.is_solved() { @campaign.record_solution(@game.move_count()) }
 }
 
@@ -318,12 +329,20 @@ fn advice(move: Move) -> Text {
   }
 }
 
+// Takes back a new deal if that can still be done, and otherwise the last move.
 pub fn App.undo(edit self) {
   claim @hand is :empty
-  claim @game.played.stacks == (old @game.played.stacks)[..max((old @game).move_count(), 1)]
+  claim if old @campaign.dropped is none {
+    @campaign == old @campaign
+      and @game.played.stacks == (old @game.played.stacks)[..max((old @game).move_count(), 1)]
+  }
 
   @let_go()
-  if not @game.undo() { @notice = "There's no move to take back." }
+  if @campaign.take_back_deal() is some(moves) {
+    (@game, @cursor) = (Game.replayed(@campaign.puzzle(), moves), 1)
+  } else if not @game.undo() {
+    @notice = "There's no move to take back."
+  }
 }
 
 pub fn App.restart(edit self) {

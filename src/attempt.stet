@@ -11,6 +11,16 @@ pub data Attempt {
   recent_deals: List<Puzzle>,
   moves: List<Move>,
   is_hinted: Bool,
+  // What `u` goes back to, until a move is counted or a hint is taken in this deal.
+  dropped: Dropped? = none,
+} where deal_number >= 1 and recent_deals.size == min(deal_number, 5)
+
+// An attempt that a new deal dropped. Several deals in a row count as one, so it holds no other.
+pub data Dropped {
+  deal_number: Int,
+  recent_deals: List<Puzzle>,
+  moves: List<Move>,
+  is_hinted: Bool,
 } where deal_number >= 1 and recent_deals.size == min(deal_number, 5)
 
 pub fn Attempt.puzzle(self) -> read Puzzle { @recent_deals[@recent_deals.size - 1] }
@@ -18,6 +28,16 @@ pub fn Attempt.puzzle(self) -> read Puzzle { @recent_deals[@recent_deals.size - 
 pub fn Attempt.game(self) -> Game { Game.replayed(@puzzle(), @moves) }
 
 pub fn Attempt.fits(self, level: Level) -> Bool {
-  @recent_deals.all(puzzle => level.has_shape_of(puzzle))
-    and @moves.all(move => move.fits(level.size))
+  if not all_fit(@recent_deals, @moves, level) { return false }
+  dropped = @dropped else return true
+  dropped.fits(level)
+    and dropped.deal_number < @deal_number
+    and @moves.is_empty()
+    and not @is_hinted
+}
+
+pub fn Dropped.fits(self, level: Level) -> Bool { all_fit(@recent_deals, @moves, level) }
+
+fn all_fit(deals: [Puzzle], moves: [Move], level: Level) -> Bool {
+  deals.all(puzzle => level.has_shape_of(puzzle)) and moves.all(move => move.fits(level.size))
 }

@@ -1,5 +1,5 @@
 // Which puzzle the player is on, where they left the other levels, and how well they've done.
-import ./attempt { Attempt }
+import ./attempt { Attempt, Dropped }
 import ./levels { Level, are_all_different, is_deal_of, levels }
 import ./progress { Progress, Stars }
 import ./puzzle { Puzzle }
@@ -14,6 +14,8 @@ pub type Campaign {
   pub readonly recent_deals: List<Puzzle>,
   // Whether the player has asked for a hint in this deal.
   pub readonly is_hinted: Bool,
+  // The attempt that the player can still go back to, by taking back this deal.
+  pub readonly dropped: Dropped?,
   // The best for each level, from any of its deals.
   pub readonly stars: List<Stars>,
   // Each level as the player left it. There's none for this level, or one that's never been opened.
@@ -22,7 +24,10 @@ pub type Campaign {
   claim @level_index < levels.size and @solver == solver_for(levels[@level_index])
   claim @deal_number >= 1 and @recent_deals.size == min(@deal_number, 5)
   claim every puzzle in @recent_deals { levels[@level_index].has_shape_of(puzzle) }
-  claim every method except [deal_again] { @recent_deals == old @recent_deals }
+  claim every method except [deal_again, take_back_deal] { @recent_deals == old @recent_deals }
+  claim if @dropped is some(dropped) {
+    dropped.fits(levels[@level_index]) and dropped.deal_number < @deal_number and not @is_hinted
+  }
   claim every method {
     if (old self).is_as_dealt() { @is_as_dealt() }
   }
@@ -35,20 +40,30 @@ pub type Campaign {
   // No star is ever taken away, and no hint is forgotten while its deal lasts.
   claim @stars.size == levels.size
   claim every method except [record_solution] { @stars == old @stars }
-  claim every method except [deal_again, record_hint] { @is_hinted == old @is_hinted }
+  claim every method except [deal_again, take_back_deal, record_hint] {
+    @is_hinted == old @is_hinted
+  }
 
 // Checking this would take every deal from the first, so a campaign that's resumed doesn't. It
 // holds of a new game and after each change to one, and so of any progress that this program made.
 pub spec fn Campaign.is_as_dealt(self) -> Bool {
-  are_as_dealt(levels[@level_index], @deal_number, @recent_deals) and all_as_dealt(@left)
+  are_as_dealt(levels[@level_index], @deal_number, @recent_deals)
+    and was_as_dealt(levels[@level_index], @dropped)
+    and all_as_dealt(@left)
 }
 
 pub spec fn all_as_dealt(attempts: [Attempt?]) -> Bool {
   every index in 0..min(attempts.size, levels.size) {
     if attempts[index] is some(attempt) {
       are_as_dealt(levels[index], attempt.deal_number, attempt.recent_deals)
+        and was_as_dealt(levels[index], attempt.dropped)
     }
   }
+}
+
+spec fn was_as_dealt(level: Level, slot: Dropped?) -> Bool {
+  dropped = slot else return true
+  are_as_dealt(level, dropped.deal_number, dropped.recent_deals)
 }
 
 // The level and the deal's number decide the puzzle, whatever the player did before, and any five
@@ -79,7 +94,7 @@ pub fn Campaign.new(progress: Progress) -> Campaign {
   claim result.left == progress.attempts.with_item_at(progress.level_index, none)
   claim match progress.attempts[progress.level_index] {
     some(attempt) => result.attempt(attempt.moves) == attempt
-    none => result.deal_number == 1 and not result.is_hinted
+    none => result.deal_number == 1 and not result.is_hinted and result.dropped is none
   }
 
   claim if all_as_dealt(progress.attempts) { result.is_as_dealt() }
@@ -100,6 +115,7 @@ pub fn Campaign.new(progress: Progress) -> Campaign {
     solver,
     recent_deals: attempt.recent_deals,
     is_hinted: attempt.is_hinted,
+    dropped: attempt.dropped,
     stars: progress.stars,
     left,
   }
@@ -112,7 +128,13 @@ pub fn Campaign.level(self) -> read Level { levels[@level_index] }
 pub fn Campaign.puzzle(self) -> read Puzzle { @recent_deals[@recent_deals.size - 1] }
 
 pub fn Campaign.attempt(self, moves: [Move]) -> Attempt {
-  Attempt { deal_number: @deal_number, recent_deals: @recent_deals, moves, is_hinted: @is_hinted }
+  Attempt {
+    deal_number: @deal_number,
+    recent_deals: @recent_deals,
+    moves,
+    is_hinted: @is_hinted,
+    dropped: @dropped,
+  }
 }
 
 // `moves` are those that have been made in this deal.
@@ -122,17 +144,38 @@ pub fn Campaign.progress(self, moves: [Move]) -> Progress {
   Progress { level_index: @level_index, attempts, stars: copy @stars }
 }
 
-pub fn Campaign.deal_again(edit self) {
+// `moves` are those that have been made in this deal. Returns the number of the deal to go back to.
+pub fn Campaign.deal_again(edit self, moves: [Move]) -> Int {
+  require every move in moves { move.fits(@level().size) }
+
   claim @deal_number == old @deal_number + 1 and not @is_hinted
   claim @recent_deals == (old @recent_deals).last_items(4) + [@puzzle()]
 
+  dropped = @dropped.take() else Dropped {
+    deal_number: @deal_number,
+    recent_deals: @recent_deals,
+    moves,
+    is_hinted: @is_hinted,
+  }
+
+  way_back = dropped.deal_number
   earlier = @recent_deals.last_items(4)
   @recent_deals = earlier + [@level().deal(@solver, @deal_number + 1, earlier)]
   @deal_number += 1
-  @is_hinted = false
+  (@is_hinted, @dropped) = (false, dropped)
+  way_back
 }
 
-pub fn Campaign.record_hint(edit self) { @is_hinted = true }
+// Returns the moves of the attempt that it goes back to, or none if there's no deal to take back.
+pub fn Campaign.take_back_deal(edit self) -> List<Move>? {
+  Dropped { deal_number, recent_deals, moves, is_hinted } = try @dropped.take()
+  (@deal_number, @recent_deals, @is_hinted) = (deal_number, recent_deals, is_hinted)
+  moves
+}
+
+pub fn Campaign.record_move(edit self) { @dropped = none }
+
+pub fn Campaign.record_hint(edit self) { (@is_hinted, @dropped) = (true, none) }
 
 // One star is for solving a puzzle, two are for meeting par and three are for a shortest solution.
 pub fn Campaign.stars_for(self, moves: Size) -> Stars {

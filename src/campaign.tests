@@ -15,7 +15,7 @@ test "a worse attempt takes no stars away, and other levels get none" {
   var campaign = Campaign(Progress())
   campaign.change_level(1)
   campaign.record_solution(2)
-  campaign.deal_again()
+  _ = campaign.deal_again([])
   campaign.record_solution(9)
   expect campaign.stars[1] == 3 and campaign.stars.sum() == 3
 }
@@ -52,7 +52,7 @@ test "on every level, no deal is one of the four before it, or the mirror image 
     expect campaign.solver.fewest_moves(campaign.puzzle().start())
       == campaign.level().fewest_moves()
     starts.push(start)
-    campaign.deal_again()
+    _ = campaign.deal_again([])
   }
 }
 
@@ -67,7 +67,7 @@ test "a level and a deal number give the same puzzle, whatever came before" (ste
   var campaign = Campaign(Progress())
   for step in steps {
     match step {
-      :deal(times) => for _ in 0..times { campaign.deal_again() }
+      :deal(times) => for _ in 0..times { _ = campaign.deal_again([]) }
       :go_to(index) => campaign.change_level(index - campaign.level_index)
       :hint => campaign.record_hint()
       :solve => campaign.record_solution(campaign.level().par())
@@ -75,7 +75,7 @@ test "a level and a deal number give the same puzzle, whatever came before" (ste
 
     var fresh = Campaign(Progress())
     if campaign.level_index > 0 { fresh.change_level(campaign.level_index) }
-    for _ in 1..campaign.deal_number { fresh.deal_again() }
+    for _ in 1..campaign.deal_number { _ = fresh.deal_again([]) }
     expect campaign.puzzle() == fresh.puzzle()
   }
 }

@@ -1,4 +1,5 @@
 // Lets tests write stacks as letters, from the seed up.
+import codec
 import ./stack { Lean, Move, Stack }
 
 pub fn leans_of(word: Str) -> List<Lean> {
@@ -38,4 +39,18 @@ pub fn leans_after(leans: [Lean], move: Move) -> List<Lean> {
       rest[..to - 1] + leans[run.low - 1..run.high] + rest[to - 1..]
     }
   }
+}
+
+// The first version that saved wrote this after the keys "hsdsnsh".
+const first_version_hex = """
+  537461636b696e67204661756c747320736176650a836116731b0d62016c84340728313156b18961c177b20102a2
+  02684e28ba8234077be761c177b204a2011e3d48000102030203040548000102030405060782df30b17142334363
+  c020cdc0e9cac05eca8234077be761c177b207a2011e3d48000102030405060548000102030405060782df30b171
+  42334363c020cdc0e9cac05eca0084340728313156b18961c177b20101a102684e28ba8234077be762c177b204c1
+  77b201a3011e3dec0900fffeff0001000100ec0900fffefffefffefffe4900010001000100010082df30b1714232
+  4862c020cdc0e9ca01e0e0e0e0e0e0e0e0e0e04c01000000000000000000000024555ab7
+  """
+
+pub fn first_version_save() -> List<u8> {
+  codec.from_hex(first_version_hex.replace("\n", "")) else panic("it's hex")
 }

@@ -47,6 +47,8 @@ type Model {
   starts: Map<(Int, Int), Text> = Map(),
   // The deal and the history of each level that has been left.
   left: Map<Int, (Int, List<List<Lean>>)> = Map(),
+  // The same for each level whose new deal can still be taken back.
+  dropped: Map<Int, (Int, List<List<Lean>>)> = Map(),
 }
 
 fn spelled(leans: [Lean], alphabet: Str = "ABC") -> Text {
@@ -79,7 +81,15 @@ fn Model.run(self) -> Run {
 
 fn Model.press(edit self, press: Press) {
   match press {
-    :deal => @begin(@level, @deal + 1)
+    :deal => {
+      if not @dropped.has(@level) { @dropped[@level] = (@deal, @history) }
+      @begin(@level, @deal + 1)
+    }
+    :undo if @dropped.has(@level) => {
+      (deal, history) = @dropped.swap_remove(@level) else panic("it's there")
+      @begin(@level, deal)
+      @history = history
+    }
     :next => @go_to((@level + 1) % 12)
     :previous => @go_to((@level + 11) % 12)
     :reopen => @go_to(@level)
@@ -94,7 +104,15 @@ fn Model.press(edit self, press: Press) {
 }
 
 fn Model.begin(edit self, level: Int, deal: Int) {
-  self = Model { level, deal, stars: @stars, hinted: @hinted, starts: @starts, left: @left }
+  self = Model {
+    level,
+    deal,
+    stars: @stars,
+    hinted: @hinted,
+    starts: @starts,
+    left: @left,
+    dropped: @dropped,
+  }
 }
 
 fn Model.go_to(edit self, level: Int) {
@@ -126,7 +144,11 @@ fn Model.press_unsolved(edit self, press: Press) {
 fn Model.play(edit self, move: Move) {
   (@anchor, @carried) = (none, none)
   after = leans_after(@leans(), move)
-  if after != @leans() { @history.push(after) }
+  if after != @leans() {
+    @history.push(after)
+    _ = @dropped.swap_remove(@level)
+  }
+
   if not @is_won() { return }
 
   count = @history.size - 1
@@ -141,6 +163,7 @@ fn Model.learn(edit self, press: Press?, panel: seen.Panel) {
     expect not @is_won()
   } else if press == :hint and @carried is none and not @is_won() {
     @hinted.add((@level, @deal))
+    _ = @dropped.swap_remove(@level)
     (@cursor, @anchor) = (panel.cursor else panic("the hint has no cursor"), panel.held.last())
   }
 }

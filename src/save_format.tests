@@ -1,6 +1,6 @@
-import codec
 import ./app { App }
 import ./attempt { Attempt }
+import ./helpers { first_version_save }
 import ./stack { Run, Stack }
 import ./typing { type_keys }
 
@@ -18,21 +18,10 @@ test "a save gives back the progress, and no bytes are a new game" {
   expect decode("") == Progress()
 }
 
-// The first version that saved wrote this after the keys "hsdsnsh".
-const first_version_save = """
-  537461636b696e67204661756c747320736176650a836116731b0d62016c84340728313156b18961c177b20102a2
-  02684e28ba8234077be761c177b204a2011e3d48000102030203040548000102030405060782df30b17142334363
-  c020cdc0e9cac05eca8234077be761c177b207a2011e3d48000102030405060548000102030405060782df30b171
-  42334363c020cdc0e9cac05eca0084340728313156b18961c177b20101a102684e28ba8234077be762c177b204c1
-  77b201a3011e3dec0900fffeff0001000100ec0900fffefffefffefffe4900010001000100010082df30b1714232
-  4862c020cdc0e9ca01e0e0e0e0e0e0e0e0e0e04c01000000000000000000000024555ab7
-  """
-
-test "a save from the first version opens, and is written back as it was" {
-  saved = codec.from_hex(first_version_save.replace("\n", "")) else panic("it's hex")
+test "a save from the first version opens, with no deal to take back" {
   var app = App.new()
   _ = type_keys(edit app, "hsdsnsh")
-  expect decode(saved) == app.progress() and encode(app.progress()) == saved
+  expect decode(first_version_save()) == app.progress()
 }
 
 test "a save that's cut short, made longer or changed in any one byte is refused" {

@@ -14,8 +14,9 @@ pub type Saver {
   pub readonly failure: io.Error? = none,
 }
 
-pub fn Saver.new(take file: SaveFile?, start: Progress) -> Saver {
-  Saver { file, last_saved: save_format.encode(start) }
+// `contents` is what the file held. An earlier version wrote the same progress as other bytes.
+pub fn Saver.new(take file: SaveFile?, take contents: List<u8>, start: Progress) -> Saver {
+  Saver { file, last_saved: if contents.is_empty() { save_format.encode(start) } else { contents } }
 }
 
 // Tries once for each change. The first call always writes, to find out whether saving works.

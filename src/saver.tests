@@ -4,6 +4,7 @@ import extra/tui
 import server/scenarios {
   HostProcess, becomes_true, main_host, read_file_bytes, run_command, start_command, write_file,
 }
+import ./helpers { first_version_save }
 import ./main
 import ./screen as seen
 
@@ -219,6 +220,20 @@ test "a save that fails later on is tried again on quitting" with scenarios {
     expect game.terminal_output().contains("wasn't saved") == not can_save
     expect screen_of(start("--save locked/save"))
       .contains(if can_save { "★ 3/36" } else { "★ 0/36" })
+  })
+}
+
+test "a save from the first version isn't taken for another game's when it's replaced by a copy"
+    with scenarios {
+  on_machine(() => {
+    set_mode("locked", 0o755)
+    write_file("locked/save", first_version_save())
+    set_mode("locked", 0o555)
+    game = start("--save locked/save")
+    expect screen_of(game).contains("Not saved")
+    set_mode("locked", 0o755)
+    main_host().run_function(() => io.save("locked/save", first_version_save()))
+    expect_shown(press(game, "u"), "ACBCABABA", "2/12 Zinc (2H) ☆☆☆ Moves 0 Par 2 ★ 1/36")
   })
 }
 

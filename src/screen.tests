@@ -6,6 +6,13 @@ pub fn heading(screen: Str) -> Text {
   line.words().list().join(" ")
 }
 
+// The line under the stack.
+pub fn message(screen: Str) -> Text {
+  lines = screen.lines()
+  border = lines.find_where(line => line.contains("╰")) else panic("there's no panel")
+  lines[border + 1].trim()
+}
+
 // One side view. The lists are of layers' numbers, from the seed up.
 pub data Panel {
   letters: Text = "",
