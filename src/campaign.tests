@@ -56,7 +56,7 @@ test "on every level, no deal is one of the four before it, or the mirror image 
   }
 }
 
-type Step = deal(times: Presses) | go_to(SmallLevel) | hint | solve
+type Step = deal(times: Presses) | go_to(SmallLevel) | take_back | hint | solve
 type Presses = Int where 1 <= it <= 8
 
 // Small levels have the fewest stacks, so their deals are the likeliest to affect each other.
@@ -69,6 +69,7 @@ test "a level and a deal number give the same puzzle, whatever came before" (ste
     match step {
       :deal(times) => for _ in 0..times { _ = campaign.deal_again([]) }
       :go_to(index) => campaign.change_level(index - campaign.level_index)
+      :take_back => _ = campaign.take_back_deal()
       :hint => campaign.record_hint()
       :solve => campaign.record_solution(campaign.level().par())
     }

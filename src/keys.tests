@@ -210,6 +210,9 @@ fn Lockstep.press(edit self, press: Press?) {
   if press is some(pressed) { @model.press(pressed) }
   @model.learn(press, seen.stack_panel(@screen))
   @model.expect_shown(@screen)
+  if press == :deal {
+    expect seen.message(@screen) == "Press u to go back to deal {@model.dropped[@model.level].0}."
+  }
 }
 
 // Random keys alone would hardly ever win, so this does what a hint says.
@@ -233,6 +236,30 @@ test "a long game on each level agrees with the model" {
     // A change of puzzle is rare, so that an attempt has time to get somewhere.
     if press is :deal | :next | :previous | :restart | :reopen and rng.below(6) > 0 { continue }
     if press is :hint and rng.below(3) > 0 { both.follow_hint() } else { both.press(press) }
+  }
+}
+
+test "a game that's full of new deals and undos agrees with the model" {
+  set_time_limit(120s)
+  level = each(0..4)
+  presses: List<Press> = [
+    :deal,
+    :deal,
+    :deal,
+    :undo,
+    :undo,
+    :undo,
+    :slide,
+    :up,
+    :lift,
+    :restart,
+    :hint,
+    :reopen,
+  ]
+  var both = Lockstep(level), rng = random.new(level)
+  for _ in 0..300 {
+    press = rng.choice(presses) else panic("there are keys")
+    if press is :hint and rng.below(2) > 0 { both.follow_hint() } else { both.press(press) }
   }
 }
 

@@ -1,5 +1,5 @@
 import ./app { App }
-import ./attempt { Attempt }
+import ./attempt { Attempt, Dropped }
 import ./helpers { first_version_save }
 import ./stack { Run, Stack }
 import ./typing { type_keys }
@@ -59,10 +59,37 @@ test "a forged save that can't be played is refused" {
   }
 }
 
+// Deal 3 can be taken back, for a hinted deal 1 that has two moves.
+fn sample_with_dropped() -> Progress {
+  var app = App.new()
+  _ = type_keys(edit app, "sshdd")
+  app.progress()
+}
+
+test "a forged save is refused if going back from its deal would break a rule" {
+  good = sample_with_dropped()
+  first = good.attempts[0] else panic("the level was opened")
+  dropped = first.dropped else panic("an attempt was dropped")
+  other = sample().attempts[1] else panic("the level was opened")
+  expect decode(encode(good)) == good
+  for forged in [
+    Attempt { ..first, moves: [:slide(1)] },
+    Attempt { ..first, is_hinted: true },
+    Attempt { ..first, dropped: Dropped { ..dropped, moves: [:slide(8)] } },
+    Attempt { ..first, dropped: Dropped { ..dropped, recent_deals: other.recent_deals } },
+    Attempt {
+      ..first,
+      dropped: Dropped { ..dropped, deal_number: 3, recent_deals: first.recent_deals },
+    },
+  ] {
+    expect decode(encode(with_first_attempt(good, forged))) is none
+  }
+}
+
 // A wrong checksum would stop nearly any damage before it reached the rest of the reader.
 test "a save with any one byte forged is refused, or else can be played" {
   set_time_limit(120s)
-  saved = encode(sample())
+  saved = encode(each(sample(), sample_with_dropped()))
   step = each(u8(1), 2, 0x7f, 0xff)
   for at in header.size..saved.size - checksum_size {
     var forged = copy saved[..saved.size - checksum_size]

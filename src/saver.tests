@@ -93,6 +93,40 @@ test "dealing goes on from where it was" with scenarios {
   })
 }
 
+test "however the game ends, a new deal can still be taken back, with its hint" with scenarios {
+  on_machine(() => {
+    ending = start()
+    expect press(ending, "hsddddddn").contains("2/12")
+    match each(0..3) {
+      0 => ending.type_text("q")
+      1 => ending.signal(:kill)
+      else => scenarios.power_loss()
+    }
+
+    scenarios.wait(1s)
+    game = start()
+    expect press(game, "p").contains("deal 7")
+    returned = press(game, "u")
+    expect_shown(returned, "ABCABCAB", "1/12 One fault (3C) ★☆☆ Moves 1 Par 1 ★ 1/36")
+    expect returned.contains("★☆☆ Solved")
+    quit(game)
+    expect_shown(
+      press(start(), "d"),
+      "ABCABCAC",
+      "1/12 One fault (3C), deal 2 ★☆☆ Moves 0 Par 1 ★ 1/36",
+    )
+  })
+}
+
+test "a chance to take back a deal that has ended doesn't return with the game" with scenarios {
+  on_machine(() => {
+    quit(start(), each("sdsu", "sdh"))
+    screen = press(start(), "u")
+    expect_shown(screen, "ABCABCAC", "1/12 One fault (3C), deal 2 ☆☆☆ Moves 0 Par 1 ★ 0/36")
+    expect screen.contains("no move to take back")
+  })
+}
+
 test "a hint that was shown counts after a kill" with scenarios {
   on_machine(() => {
     killed = start()

@@ -109,6 +109,11 @@ fn main() {
   last.press("l", "u undo")
   last.expect_stack("ABCACACACABABABACBC")
 
+  // All those deals count as one, though the game was started again in between.
+  last.press("ul", "not started, hinted")
+  last.press("l", "u undo")
+  last.expect_stack("ABCBCBCBCBCACBCBACA")
+
   // The limits in package.stet have to let it make these folders.
   path = settings.text("PROGRAM") else panic("PROGRAM isn't set")
   for (keys, expected) in [("kkks", "Solved in 1 move"), ("", "★ 3/36")] {
