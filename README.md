@@ -22,19 +22,24 @@ renamed, so a mirror image of the target counts.
 | `s`, or ← → | Slide the layer, or the run's lowest, so that it leans the other way |
 | `f` | Flip the run upside down |
 | `r` | Lift the run. Carry it with ↑ ↓, and reinsert it with Enter |
-| `u`, `x` | Undo a move, or restart |
+| `u` or Backspace | Undo a move, or take back a new deal |
+| `x` | Restart this deal |
 | `h` | Get a hint. That deal can then earn only one star |
 | `n`, `p`, `d` | Go to the next or previous level, or deal this one anew |
 | `l` | List the levels, with their stars and where each stands. Enter opens one |
 | `?`, `q` | Help, and quit |
+
+If you press `d` by mistake, `u` returns to the attempt that it dropped, however many times you
+pressed it. That works until you make a move or take a hint in the new deal.
 
 Twelve levels lead from one fault in 8 layers to a 21-layer repeat. Par is the number of moves that
 scrambled the stack, and in five of the later levels it can be beaten. You get one star for solving
 a puzzle, two for meeting par, and three if there's no shorter way.
 
 ## Your progress
-Each level remembers its deal, your moves and whether you took a hint. The game saves all that as you
-play, with your stars and the level that you're on, and opens there next time.
+Each level remembers its deal, your moves, whether you took a hint, and any attempt that `u` can still
+return to. The game saves all that as you play, with your stars and the level that you're on, and
+opens there next time.
 
 The save is `stacking-faults/progress` under `$XDG_STATE_HOME`, or under `~/.local/state` if that's
 unset or empty. `--save FILE` uses another file, so that two people can share a computer. **To start

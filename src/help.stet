@@ -16,7 +16,7 @@ const keys = [
   ("s or ← →", "Slide the layer, or a run's lowest, to lean the other way."),
   ("f", "Flip the run upside down."),
   ("r", "Lift the run, carry it with ↑ ↓, and reinsert it with Enter."),
-  ("u, x", "Undo a move, or restart the puzzle."),
+  ("u, x", "Undo a move or an unplayed new deal, or restart the puzzle."),
   ("h", "Get a hint. This deal can then earn only one star."),
   ("n, p, d", "Go to the next or previous puzzle, or deal this one anew."),
   ("l, q", "List the levels, or quit."),

@@ -289,6 +289,10 @@ test "the help fits the window, and keys don't reach the puzzle behind it" {
   expect screen_after("k k?skn" + each("?", "\r", escape)) == screen_after("k k")
 }
 
+test "the help says that u takes back a new deal" {
+  expect screen_after("?").contains("u, x        Undo a move or an unplayed new deal, or restart")
+}
+
 // Small levels are enough here, and a large one takes a moment to deal.
 test "no keys break the stack, the count or the screen" (level: u8, choices: List<u8>) {
   set_time_limit(120s)
