@@ -70,8 +70,9 @@ holds for a new game and all that follows from it, but not for a save that's bee
 **Dealing**
 - Every deal has its level's target, size and par. It starts with a fault, and has a solution of
   exactly par legal moves.
-- On a level, any five deals in a row start from five different stacks, and none is the mirror image
-  of another. Dealing checks each scramble for that and for a fault, and passes over those that fail.
+- On a level, any five deals that are numbered in a row start from five different stacks, and none is
+  the mirror image of another. Dealing checks each scramble for that and for a fault, and passes over
+  those that fail.
 - Given its level's solver, a deal always ends, and ends with a puzzle if the level can fill a
   reserve of five. That each level can build its solver and fill its reserve is only tested, but
   neither depends on the deal, so the tests cover every case.
@@ -83,16 +84,25 @@ holds for a new game and all that follows from it, but not for a save that's bee
 - A slide or a flip is made on the run in hand, and a drop gives the stack that was previewed. None
   of them can panic or make a second move, and one that solves the puzzle gives its stars. Which
   layers are in hand, and where the preview puts them, are only tested.
-- Undo returns to the stack before the last move, and restart to the puzzle's own. Both put back a
-  carried run, as does a new puzzle. The cursor and the hand never leave the stack.
+- Unless it takes back a deal, undo returns to the stack before the last move. Restart returns to the
+  puzzle's own. Both put back a carried run, as does a new puzzle. The cursor and the hand never leave
+  the stack.
 - Stars are only given for a solved stack, and are never taken away. A hinted deal earns one. Any
   other earns at least two exactly when you meet par, and three exactly when you also meet the
   solver's count. A hint is held against its own deal and no other, and no other action counts as
   one. That the code which passes a key on to its action adds no move or hint is only tested.
 
+**Taking back a deal**
+- After one new deal or several, undo returns to the attempt that the first of them dropped. It has
+  the same deal, stack, count and hint, the same moves to undo, and the same stars to earn. The cursor
+  is on layer 1, with nothing in hand, and dealing goes on from there.
+- A counted move or a hint ends that chance for good, and no other action does until it's used.
+- Neither dealing nor taking it back gives a star or takes one away. However you go back and deal
+  again, a deal that was hinted never comes up without its hint.
+
 **Coming back**
-- A level that you come back to has the same puzzle, stack and count, the same moves to undo, and
-  the same stars to earn. The cursor is on layer 1, with nothing in hand.
+- A level that you come back to has the same puzzle, stack and count, the same moves to undo or deal
+  to take back, and the same stars to earn. The cursor is on layer 1, with nothing in hand.
 - Playing or dealing on one level changes no other, and nor does going to another level. Opening
   the list, moving through it and closing it leave the puzzle exactly as it was.
 - The bytes of a save give back exactly the progress that they were made from, up to deal 10^15.
@@ -104,14 +114,15 @@ holds for a new game and all that follows from it, but not for a save that's bee
 - What each key does, and that the screen shows what the proved rules say. The tests read the
   letters, marks, bonds, count, par and stars back from the screen, and compare them with a plain
   model after every key of a long game on each level, which is often left and reopened. They also
-  play every level to its end, and read the list's rows.
+  play every level to its end, and read the list's rows and the deal that `d` offers to go back to.
 - That a puzzle which is hidden, by the help, the list or a window that's too small, changes only by
   a key that the screen offers.
 - All that happens on the disk: that a change is saved before it's shown, that a kill, a power cut or
   a failing disk leaves a whole save, that a second game is refused, and when "Not saved" shows.
   These run on a simulated machine. test/run.stet also kills the built program, starts others while
   it's saving, and times reopening it at deal 3,000.
-- That a save which is cut short is refused, and that a forged one which is accepted can be played.
+- That a save which is cut short is refused, that a forged one which is accepted can be played, and
+  that one from before a deal could be taken back still opens.
 - That the solver's counts, behind hints and the third star, are the shortest. The gate checks every
   stack of four small sizes, and a sample of each level. `stet run slow/distances.stet` checks every
   stack of every level, in about five minutes.

@@ -1,5 +1,6 @@
 // The state of the interface, and what the player can do to it.
-import ./campaign { Campaign, all_as_dealt }
+import ./attempt { Dropped }
+import ./campaign { Campaign, all_as_dealt, keeps_hints }
 import ./game { Game }
 import ./glide { Glide }
 import ./levels { levels }
@@ -68,6 +69,14 @@ pub type App {
   claim every method except [act, change_level, open_level, deal_again, undo, hint] {
     @campaign.is_hinted == old @campaign.is_hinted
   }
+  // A hinted deal never comes back without its hint.
+  claim every method except [act, change_level, open_level] {
+    keeps_hints(old @campaign, @campaign)
+  }
+  // Only a counted move or a hint ends the chance to take back a deal.
+  claim every method except [act, change_level, open_level, deal_again, undo, hint] {
+    @campaign.dropped == if @game.move_count() == 0 { old @campaign.dropped } else { none }
+  }
   // Nothing that's done on one level reaches another.
   claim every method except [act, change_level, open_level] {
     @campaign.left == old @campaign.left and @campaign.level_index == old @campaign.level_index
@@ -135,7 +144,11 @@ pub proof fn coming_back_changes_nothing(before: App, later: Progress, after: Ap
   require later.attempts[later.level_index] == before.progress().attempts[later.level_index]
   require has_resumed(later, after)
 
-  claim after.game == before.game
+  claim after.game == before.game and after.campaign.dropped == before.campaign.dropped
+  claim every number: Int {
+    after.campaign.is_spent(number) == before.campaign.is_spent(number)
+  }
+
   claim after.campaign.stars_for(count) == before.campaign.stars_for(count)
 
   trail.moves_decide_the_stacks(after.game.played, before.game.played)
@@ -159,10 +172,31 @@ pub fn App.open_level(edit self, level_index: Size) {
 
 pub fn App.deal_again(edit self) {
   claim is_at_start(self) and not @campaign.is_hinted
+  claim @campaign.deal_number == old @campaign.deal_number + 1
+  claim @campaign.stars == old @campaign.stars
+  claim @campaign.dropped == ((old @campaign.dropped) else (old self).as_dropped())
 
   way_back = @campaign.deal_again(@game.played.moves)
   (@game, @cursor, @hand) = (Game(@campaign.puzzle()), 1, :empty)
   @notice = "Press u to go back to deal {way_back}."
+}
+
+spec fn App.as_dropped(self) -> Dropped { @campaign.as_dropped(@game.played.moves) }
+
+// Whatever the player did in between, an attempt that's returned to is the one that was dropped. It
+// has the same puzzle, stacks to undo through and stars for any count, and the same deals follow
+// it.
+pub proof fn going_back_changes_nothing(before: App, after: App, count: Size) {
+  require after.campaign.level_index == before.campaign.level_index
+  require after.as_dropped() == before.as_dropped()
+
+  claim after.game == before.game
+  claim after.campaign.deal_number == before.campaign.deal_number
+  claim after.campaign.recent_deals == before.campaign.recent_deals
+  claim after.campaign.is_hinted == before.campaign.is_hinted
+  claim after.campaign.stars_for(count) == before.campaign.stars_for(count)
+
+  trail.moves_decide_the_stacks(after.game.played, before.game.played)
 }
 
 spec fn is_at_start(app: App) -> Bool {
@@ -304,7 +338,7 @@ fn App.play(edit self, move: Move) {
 
 // Points at the next move of a shortest solution from here, and leaves it for the player to make.
 pub fn App.hint(edit self) {
-  claim @campaign.is_hinted
+  claim @campaign.is_hinted and @campaign.dropped is none
 
   stack = @game.stack()
   move = @campaign.solver.best_move(stack) else panic("hints are only for unsolved stacks")
@@ -331,7 +365,9 @@ fn advice(move: Move) -> Text {
 
 // Takes back a new deal if that can still be done, and otherwise the last move.
 pub fn App.undo(edit self) {
-  claim @hand is :empty
+  claim never panics
+  claim @hand is :empty and @campaign.dropped is none and @campaign.stars == old @campaign.stars
+  claim if old @campaign.dropped is some(dropped) { @as_dropped() == dropped and @cursor == 1 }
   claim if old @campaign.dropped is none {
     @campaign == old @campaign
       and @game.played.stacks == (old @game.played.stacks)[..max((old @game).move_count(), 1)]

@@ -43,6 +43,25 @@ pub type Campaign {
   claim every method except [deal_again, take_back_deal, record_hint] {
     @is_hinted == old @is_hinted
   }
+  // No going back and dealing again can lead to a hinted deal without its hint.
+  claim @is_spent(@deal_number) == @is_hinted
+  claim every method { keeps_hints(old self, self) }
+
+// A deal is spent if it's hinted, or if it's earlier than any that the player can return to.
+pub spec fn Campaign.is_spent(self, number: Int) -> Bool {
+  (earliest, is_hinted) = match @dropped {
+    some(dropped) => (dropped.deal_number, dropped.is_hinted)
+    none => (@deal_number, @is_hinted)
+  }
+
+  number < earliest or (number == earliest and is_hinted)
+}
+
+pub spec fn keeps_hints(before: Campaign, after: Campaign) -> Bool {
+  every number: Int {
+    if before.is_spent(number) { after.is_spent(number) }
+  }
+}
 
 // Checking this would take every deal from the first, so a campaign that's resumed doesn't. It
 // holds of a new game and after each change to one, and so of any progress that this program made.
@@ -137,6 +156,10 @@ pub fn Campaign.attempt(self, moves: [Move]) -> Attempt {
   }
 }
 
+pub fn Campaign.as_dropped(self, moves: [Move]) -> Dropped {
+  Dropped { deal_number: @deal_number, recent_deals: @recent_deals, moves, is_hinted: @is_hinted }
+}
+
 // `moves` are those that have been made in this deal.
 pub fn Campaign.progress(self, moves: [Move]) -> Progress {
   var attempts = copy @left
@@ -150,14 +173,10 @@ pub fn Campaign.deal_again(edit self, moves: [Move]) -> Int {
 
   claim @deal_number == old @deal_number + 1 and not @is_hinted
   claim @recent_deals == (old @recent_deals).last_items(4) + [@puzzle()]
+  claim @dropped == ((old @dropped) else (old self).as_dropped(moves))
+  claim @dropped?.deal_number == result
 
-  dropped = @dropped.take() else Dropped {
-    deal_number: @deal_number,
-    recent_deals: @recent_deals,
-    moves,
-    is_hinted: @is_hinted,
-  }
-
+  dropped = @dropped.take() else @as_dropped(moves)
   way_back = dropped.deal_number
   earlier = @recent_deals.last_items(4)
   @recent_deals = earlier + [@level().deal(@solver, @deal_number + 1, earlier)]
@@ -168,6 +187,13 @@ pub fn Campaign.deal_again(edit self, moves: [Move]) -> Int {
 
 // Returns the moves of the attempt that it goes back to, or none if there's no deal to take back.
 pub fn Campaign.take_back_deal(edit self) -> List<Move>? {
+  claim never panics
+  claim @dropped is none
+  claim match result {
+    some(moves) => old @dropped == @as_dropped(moves)
+    none => self == old self
+  }
+
   Dropped { deal_number, recent_deals, moves, is_hinted } = try @dropped.take()
   (@deal_number, @recent_deals, @is_hinted) = (deal_number, recent_deals, is_hinted)
   moves
