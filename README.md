@@ -49,23 +49,26 @@ afresh,** quit the game and delete the file:
 
 The game won't start on a save that's damaged or can't be read, or that another game is using, and
 leaves that file as it is. If it can't write the save, you can still play, and the screen says "Not
-saved" until it can.
+saved" until it can. A save is limited to 4 MB, which is several hundred thousand moves. On a disk
+that has no locks, a second game isn't refused, so run only one at a time there.
 
 ## What's proved
-The proofs stop short of the keyboard, the screen, the disk and the solver's distances. They hold for
-stacks of any size, and for every deal of every level. What they say of dealing and of the third star
-holds for a new game and all that follows from it, but not for a save that's been carefully forged.
+These rules hold for stacks of any size, and for every deal of every level, with three gaps:
+- They're proved of the game's actions, such as a slide, an undo or a new deal. That a key does its
+  own action and nothing more is only tested, and so are the screen and the disk.
+- The fewest moves that solve a stack are counted by a solver, which is only tested.
+- The rules on dealing and on the third star may not hold if a save has been carefully forged.
 
 **Stacks and moves**
 - Two touching layers never share a position.
 - A move keeps the number of layers, leaves those below it alone, and shifts all those above it
   together with the top layer that it works on.
 - A slide takes its layer to the only other free position, a flip turns its run upside down, and a
-  reinserted run keeps its shape. The claims give every layer's lean after each move.
+  reinserted run keeps its shape.
 - Every move has a reverse that gives back exactly the same stack.
 - A layer is marked exactly when its two neighbors match.
 - A stack is solved exactly when it spells the target's repeat, from some starting point and under
-  some renaming of the letters. A stack that's grown from the repeat always does.
+  some renaming of the letters.
 
 **Dealing**
 - Every deal has its level's target, size and par. It starts with a fault, and has a solution of
@@ -73,48 +76,49 @@ holds for a new game and all that follows from it, but not for a save that's bee
 - On a level, any five deals that are numbered in a row start from five different stacks, and none is
   the mirror image of another. Dealing checks each scramble for that and for a fault, and passes over
   those that fail.
-- Given its level's solver, a deal always ends, and ends with a puzzle if the level can fill a
-  reserve of five. That each level can build its solver and fill its reserve is only tested, but
-  neither depends on the deal, so the tests cover every case.
+- Dealing never hangs or runs out, as long as the level can set up its solver and five spare puzzles.
+  That all twelve levels can is only tested.
 - A level and a deal number always give the same puzzle, whatever you did before.
 
 **Playing**
 - The moves that are counted lead from the puzzle's stack to yours, and a move is counted exactly
   when it changes the stack. Pointing, selecting, carrying and hints change neither.
 - A slide or a flip is made on the run in hand, and a drop gives the stack that was previewed. None
-  of them can panic or make a second move, and one that solves the puzzle gives its stars. Which
+  of them can crash or make a second move, and one that solves the puzzle gives its stars. Which
   layers are in hand, and where the preview puts them, are only tested.
 - Unless it takes back a deal, undo returns to the stack before the last move. Restart returns to the
   puzzle's own. Both put back a carried run, as does a new puzzle. The cursor and the hand never leave
   the stack.
 - Stars are only given for a solved stack, and are never taken away. A hinted deal earns one. Any
-  other earns at least two exactly when you meet par, and three exactly when you also meet the
-  solver's count. A hint is held against its own deal and no other, and no other action counts as
-  one. That the code which passes a key on to its action adds no move or hint is only tested.
+  other earns one for going over par, two for meeting it, and three for the fewest moves.
+- A hint counts against its own deal and no other, even if the same stack comes up in a later one.
+  No other action counts as a hint.
 
 **Taking back a deal**
 - After one new deal or several, undo returns to the attempt that the first of them dropped. It has
   the same deal, stack, count and hint, the same moves to undo, and the same stars to earn. The cursor
   is on layer 1, with nothing in hand, and dealing goes on from there.
-- A counted move or a hint ends that chance for good, and no other action does until it's used.
+- A counted move or a hint ends the chance to go back, for good. No other action takes it away.
 - Neither dealing nor taking it back gives a star or takes one away. However you go back and deal
-  again, a deal that was hinted never comes up without its hint.
+  again, a deal that was hinted still earns only one.
 
 **Coming back**
 - A level that you come back to has the same puzzle, stack and count, the same moves to undo or deal
   to take back, and the same stars to earn. The cursor is on layer 1, with nothing in hand.
 - Playing or dealing on one level changes no other, and nor does going to another level. Opening
   the list, moving through it and closing it leave the puzzle exactly as it was.
-- The bytes of a save give back exactly the progress that they were made from, up to deal 10^15.
-  With any one byte changed, they're refused.
-- No bytes can make the code that decodes a save panic. Whatever it accepts is checked to have
-  puzzles of each level's target, size and par, and moves that fit them.
+- A save gives back exactly the progress that it was made from, up to deal 10^15. With any one byte
+  changed, it's refused.
+- No contents can crash the code that decodes a save. It checks that each puzzle has its level's
+  target, size and par, and that the moves fit it.
 
 ## What's only tested
-- What each key does, and that the screen shows what the proved rules say. The tests read the
-  letters, marks, bonds, count, par and stars back from the screen, and compare them with a plain
-  model after every key of a long game on each level, which is often left and reopened. They also
-  play every level to its end, and read the list's rows and the deal that `d` offers to go back to.
+- What each key does, and that it does nothing more, such as adding a move or a hint, or ending the
+  chance to take back a deal.
+- That the screen shows what the proved rules say. The tests read the letters, marks, bonds, count,
+  par and stars back from the screen, and compare them with a plain model after every key of a long
+  game on each level, which is often left and reopened. They also play every level to its end, and
+  read the list's rows and the deal that `d` offers to go back to.
 - That a puzzle which is hidden, by the help, the list or a window that's too small, changes only by
   a key that the screen offers.
 - All that happens on the disk: that a change is saved before it's shown, that a kill, a power cut or
@@ -127,7 +131,7 @@ holds for a new game and all that follows from it, but not for a save that's bee
   stack of four small sizes, and a sample of each level. `stet run slow/distances.stet` checks every
   stack of every level, in about five minutes.
 - That a deal is scrambled by the kinds of move that its level asks for, and that from the third
-  level on, slides alone can't meet par: for 30 deals of each level, and for its reserve.
+  level on, slides alone can't meet par: for 30 deals of each level, and for its spare puzzles.
 - That each target's repeat is the crystal that it's named for, and the one that its tip describes.
 
 ## The files in src/
