@@ -43,6 +43,12 @@ fn Player.press(edit self, keys: Str, expected: Str) {
   wait_for(terminal, edit @screen, expected)
 }
 
+// A screen is drawn from the top, so its line of keys shows that all of it has arrived.
+fn Player.close_list(edit self) {
+  @press("", "Enter open it")
+  @press("l", "u undo")
+}
+
 fn Player.expect_stack(self, expected: Str) {
   panel = @screen.frame(0).text().lines().reversed().filter_map(line => line.split_text("│").get(1))
   letters =
@@ -106,12 +112,12 @@ fn main() {
   last.press("", "q quit")
   last.expect_stack("ABABABACACBCBCBCABC")
   last.press("dl", "deal 3001 ")
-  last.press("l", "u undo")
+  last.close_list()
   last.expect_stack("ABCACACACABABABACBC")
 
   // All those deals count as one, though the game was started again in between.
   last.press("ul", "not started, hinted")
-  last.press("l", "u undo")
+  last.close_list()
   last.expect_stack("ABCBCBCBCBCACBCBACA")
 
   // The limits in package.stet have to let it make these folders.
