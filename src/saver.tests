@@ -2,12 +2,14 @@
 import file_details
 import extra/tui
 import server/scenarios {
-  HostProcess, becomes_true, main_host, read_file_bytes, run_command, start_command, write_file,
+  HostProcess, becomes_true, main_host, read_file_bytes, remove_file, run_command, start_command,
+  write_file,
 }
 import ./helpers { first_version_save }
 import ./main
 import ./screen as seen
 
+const usual_folder = "/home/ann/.local/state/stacking-faults"
 const usual_save = "/home/ann/.local/state/stacking-faults/progress"
 
 fn on_machine(scene: fn()) {
@@ -302,5 +304,65 @@ test "a signal in the middle of a slow save loses nothing" with scenarios {
     expect game.wait_for_exit(10s) is not none
     scenarios.set_disk_fault(:ok)
     expect_shown(screen_of(start()), "ABCABCAB", "1/12 One fault (3C) ★★★ Moves 1 Par 1 ★ 3/36")
+  })
+}
+
+fn saved() -> List<u8> { read_file_bytes(usual_save) else panic("there's no save") }
+
+// As `cp` does, this changes the file that's there.
+fn overwrite_save(contents: [u8]) {
+  main_host().run_function(() => {
+    io.make_folders(usual_folder)
+    file = io.open_to_write(usual_save)
+    file.resize(0)
+    file.write_at(0, contents)
+  })
+}
+
+fn expect_not_saved(screen: Str, stack: Str, moves: Int) {
+  expect seen.stack_panel(screen).letters == stack and screen.contains("Moves {moves} ")
+  expect screen.contains("Not saved")
+}
+
+fn has_warned(game: HostProcess) -> Bool {
+  game.terminal_output().contains("your progress wasn't saved")
+}
+
+const solved_heading = "1/12 One fault (3C) ★★★ Moves 1 Par 1 ★ 3/36"
+
+// Earns three stars, and moves that save away.
+fn make_backup() -> List<u8> {
+  quit(start(), "kkks")
+  backup = saved()
+  remove_file(usual_save)
+  backup
+}
+
+test "a backup that's copied over the save is left alone" with scenarios {
+  on_machine(() => {
+    backup = make_backup()
+    game = start()
+    _ = press(game, "s")
+    overwrite_save(backup)
+    expect_not_saved(press(game, "ks"), "ACBCBCAB", 2)
+    quit(game)
+    expect has_warned(game) and saved() == backup
+    expect_shown(screen_of(start()), "ABCABCAB", solved_heading)
+  })
+}
+
+test "so is what isn't a save, and saving works again once it's deleted" with scenarios {
+  on_machine(() => {
+    game = start()
+    _ = press(game, "s")
+    overwrite_save("hello")
+    expect_not_saved(press(game, "ks"), "ACBCBCAB", 2)
+    expect saved() == "hello".bytes
+    remove_file(usual_save)
+    heading = "1/12 One fault (3C) ☆☆☆ Moves 1 Par 1 ★ 0/36"
+    expect_shown(press(game, "u"), "ACABABCA", heading)
+    quit(game)
+    expect not has_warned(game)
+    expect_shown(screen_of(start()), "ACABABCA", heading)
   })
 }
