@@ -5,9 +5,11 @@ import server/scenarios {
   HostProcess, becomes_true, main_host, read_file_bytes, remove_file, run_command, start_command,
   write_file,
 }
+import ./app { App }
 import ./helpers { first_version_save }
 import ./main
 import ./screen as seen
+import ./typing { type_keys }
 
 const usual_folder = "/home/ann/.local/state/stacking-faults"
 const usual_save = "/home/ann/.local/state/stacking-faults/progress"
@@ -364,5 +366,85 @@ test "so is what isn't a save, and saving works again once it's deleted" with sc
     quit(game)
     expect not has_warned(game)
     expect_shown(screen_of(start()), "ACABABCA", heading)
+  })
+}
+
+// Whether a game that opened the save now would show the same stack, count and stars.
+fn save_opens_as(screen: Str) -> Bool {
+  progress = save_format.decode(read_file_bytes(usual_save) else []) else return false
+  var app = App.resume(progress)
+  opened = type_keys(edit app, "")
+  seen.heading(opened) == seen.heading(screen)
+    and seen.stack_panel(opened).letters == seen.stack_panel(screen).letters
+}
+
+// What another program may do to the save.
+type Meddling = overwrite(Contents) | rename_over(Contents) | remove | remove_folder
+type Contents = backup | text | damaged | cut_short | extended | empty | unchanged
+
+fn meddlings() -> List<Meddling> {
+  var all: List<Meddling> = [:remove, :remove_folder]
+  for contents in Contents.all { all.append([:overwrite(contents), :rename_over(contents)]) }
+  all
+}
+
+// `last` is what the game last saved.
+fn Contents.bytes(self, last: [u8]) -> List<u8> {
+  match self {
+    :backup => first_version_save()
+    :text => copy "hello".bytes
+    :damaged => concat([last[..last.size - 1], [last[last.size - 1] ^ 1]])
+    :cut_short => copy last[..last.size - 1]
+    :extended => concat([last, "\n"])
+    :empty => []
+    :unchanged => copy last
+  }
+}
+
+fn Meddling.apply(self, last: [u8]) {
+  match self {
+    :overwrite(contents) => overwrite_save(contents.bytes(last))
+    :rename_over(contents) => main_host().run_function(() => {
+      io.make_folders(usual_folder)
+      io.save("/home/ann/copy", contents.bytes(last))
+      io.rename("/home/ann/copy", usual_save)
+    })
+    :remove => remove_file(usual_save)
+    :remove_folder => main_host().run_function(() => io.remove_tree(usual_folder))
+  }
+}
+
+// What the save holds, unless it's missing, empty or as the game last saved it.
+fn foreign_contents(last: [u8]) -> List<u8>? {
+  contents = try read_file_bytes(usual_save)
+  if contents.is_empty() or contents == last { none } else { contents }
+}
+
+fn set_locks(has_locks: Bool) {
+  main_host().edit_disk((edit disk) => disk.has_flock = has_locks)
+}
+
+test "whatever is done to the save, a change is saved unless that would overwrite something else"
+    with scenarios {
+  set_time_limit(120s)
+  on_machine(() => {
+    set_locks(each(true, false))
+    first = each(meddlings())
+    game = start()
+    var last = saved()
+
+    // Each kind follows each other, with a move after both.
+    for meddling in meddlings().flat_map(second => [first, second]) {
+      meddling.apply(last)
+      foreign = foreign_contents(last)
+      screen = press(game, "s")
+      expect screen.contains("Not saved") == (foreign is not none)
+      if foreign is some(contents) {
+        expect saved() == contents
+      } else {
+        expect save_opens_as(screen)
+        last = saved()
+      }
+    }
   })
 }
