@@ -22,6 +22,8 @@ None.
 12. Taking back a `d` gives me exactly the attempt that it dropped.
 13. Taking back a `d` never gives a star or takes one away, and a deal that was hinted still earns
     only one.
+14. The game never saves over what something else has put in its save, unless that arrives in the
+    instant of saving.
 
 ## Other rules
 - A slide depends only on the run's lowest layer, which has just one other place to go.
@@ -63,6 +65,8 @@ None.
   do nothing there, and `l` does nothing in the help.
 - A change is saved before the screen shows it. A save that fails is tried again at each change and
   on quitting, and the puzzle says "Not saved" until one works.
+- A save that's changed during a game, however that's done and whatever it then holds, is left alone,
+  so saving fails. It works again once the file is missing, empty or just as this game last saved it.
 - A missing or empty save starts a new game. One that can't be read, is damaged, isn't a save or is
   in use by another game is refused with one line and exit status 1, and is left as it was.
 - Missing folders are made for `--save` too. With no `--save`, `$XDG_STATE_HOME` or `$HOME`, the game

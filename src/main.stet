@@ -66,8 +66,8 @@ fn save_path(options: Options) -> Path? {
 // Why the game won't start on a file.
 type Refusal { line: LogLine }
 
-fn load(path: Path?) -> (SaveFile?, List<u8>, Progress) {
-  named = path else return (none, [], Progress())
+fn load(path: Path?) -> (SaveFile?, Progress) {
+  named = path else return (none, Progress())
   (file, contents) = SaveFile.open(named) catch e {
     if e.reason is :busy { fail Refusal { line: "{named} is in use by another game" } }
     fail Refusal { line: "can't read the save: {e}" }
@@ -75,18 +75,16 @@ fn load(path: Path?) -> (SaveFile?, List<u8>, Progress) {
 
   progress = save_format.decode(contents)
     else fail Refusal { line: "{named} is damaged, or isn't a save" }
-  (file, contents, progress)
+  (file, progress)
 }
 
 fn main() -> u8 {
   options = cli.read<Options>("stacking-faults") catch e { return cli.report(e) }
   path = save_path(options)
-  (file, contents, progress) = load(path) catch e {
-    return io.report(1, "stacking-faults: {e.line}")
-  }
+  (file, progress) = load(path) catch e { return io.report(1, "stacking-faults: {e.line}") }
 
   var app = App.resume(progress)
-  with Lender = SaverSlot { saver: Saver(file, contents, app.progress()) } {
+  with Lender = SaverSlot { saver: Saver(file, app.progress()) } {
     ending = run_on_screen(edit app) catch e {
       return io.report(1, "stacking-faults: can't use the terminal: {e}")
     }

@@ -13,31 +13,45 @@ pub type SaveFile {
   path: Path,
   // It's locked. There's none until the file can be created.
   held: io.File?,
+  // What this game last saved, or until then what it started from.
+  last: List<u8>,
 }
 
 // Returns what the file holds. Fails with :busy if another game has it.
 pub fn SaveFile.open(path: Path) -> (SaveFile, List<u8>) fails io.Error {
   create_if_missing(path) catch _ {}  // Each write tries again, and reports why it can't.
-  if io.stat(path) is none { return (SaveFile { path, held: none }, []) }
+  if io.stat(path) is none { return (SaveFile { path, held: none, last: [] }, []) }
   file = open_locked(path)
   contents = file.read_all(max_bytes)
-  (SaveFile { path, held: file }, contents)
+  (SaveFile { path, held: file, last: contents }, contents)
 }
 
-// After a crash, the file has all of `contents`, or is as it was. `last` is this game's last save.
-pub fn SaveFile.write(edit self, contents: [u8], last: [u8]) fails io.Error {
+// Another game that starts on an empty save fills it with `new_game`, which is nobody's progress.
+pub fn SaveFile.assume_if_empty(edit self, take new_game: List<u8>) {
+  if @last.is_empty() { @last = new_game }
+}
+
+// After a crash, the file has all of `contents`, or is as it was. Fails with :changed if something
+// else has been put in it.
+pub fn SaveFile.write(edit self, contents: [u8]) fails io.Error {
   if contents.size > max_bytes { fail io.error(@path, :too_large) }
-  if not (@held is some(file) and is_at(file, @path)) { @held = reclaim(@path, last) }
+  @reclaim()
   @replace(contents)
 }
 
-// Another game may have had the file while this one didn't, and its stars mustn't be overwritten.
-fn reclaim(path: Path, last: [u8]) -> io.File {
-  create_if_missing(path)
-  file = open_locked(path)
+// Holds the file that has the save's name now, if nothing would be lost by replacing it.
+fn SaveFile.reclaim(edit self) {
+  // A lock doesn't keep other programs out, so even the file that's held may have changed.
+  if @held is some(file) and is_at(file, @path) { return @fail_if_changed(file) }
+  create_if_missing(@path)
+  file = open_locked(@path)
+  @fail_if_changed(file)
+  @held = file
+}
+
+fn SaveFile.fail_if_changed(self, file: io.File) {
   contents = file.read_all(max_bytes)
-  if not contents.is_empty() and contents != last { fail file.error(:changed) }
-  file
+  if not contents.is_empty() and contents != @last { fail file.error(:changed) }
 }
 
 // This is `io.save`, except that the new file is locked before it takes the name. Otherwise a
@@ -57,11 +71,16 @@ fn SaveFile.replace(edit self, contents: [u8]) {
 
   publish(draft, contents) catch e {
     // A rename that reports a failure may still have happened.
-    if is_at(draft, @path) { @held = draft } else { _ = Disk.unlink(draft.handle) }
+    if is_at(draft, @path) {
+      (@held, @last) = (draft, contents)
+    } else {
+      _ = Disk.unlink(draft.handle)
+    }
+
     fail e
   }
 
-  @held = draft
+  (@held, @last) = (draft, contents)
   io.sync_parent(target)
 }
 

@@ -7,8 +7,8 @@ test "a missing file is empty, and its folders are made" {
   {
     var (file, contents) = SaveFile.open("a/b/save")
     expect contents.is_empty()
-    file.write("one", "")
-    file.write("two", "one")
+    file.write("one")
+    file.write("two")
   }
 
   expect SaveFile.open("a/b/save").1 == "two".bytes and io.list_names("a/b") == ["save"]
@@ -22,7 +22,7 @@ test "a file is in use under any name, before and after a write, and its neighbo
     expect SaveFile.open("save") fails io.Error { reason: :busy, .. }
     expect SaveFile.open("other/link") fails io.Error { reason: :busy, .. }
     expect SaveFile.open("neighbor").1.is_empty()
-    file.write(contents, "")
+    file.write(contents)
     expect io.read("save") == contents.bytes and io.read("other/link") == contents.bytes
   }
 }
@@ -35,11 +35,11 @@ test "a save that can only be read is opened and locked, and is written once tha
   var (file, contents) = SaveFile.open("a/save")
   expect contents == "one".bytes
   expect SaveFile.open("a/save") fails io.Error { reason: :busy, .. }
-  expect file.write("two", "one") fails io.Error { reason: :denied, .. }
+  expect file.write("two") fails io.Error { reason: :denied, .. }
 
   file_details.chmod("a", 0o755)
   file_details.chmod("a/save", 0o644)
-  file.write("two", "one")
+  file.write("two")
   expect io.read("a/save") == "two".bytes
 }
 
@@ -54,45 +54,59 @@ test "a file that can't be read isn't taken for a missing one" {
 test "a game that couldn't create the file never overwrites another's save" {
   io.save("a", "This is in the folder's way.")
   var (late, _) = SaveFile.open("a/save")
-  expect late.write("late", "start") fails io.Error { .. }
+  expect late.write("late") fails io.Error { .. }
   io.remove("a")
   {
     var (other, _) = SaveFile.open("a/save")
-    expect late.write("late", "start") fails io.Error { reason: :busy, .. }
-    other.write("other", "start")
+    expect late.write("late") fails io.Error { reason: :busy, .. }
+    other.write("other")
   }
 
-  expect late.write("late", "start") fails io.Error { reason: :changed, .. }
+  expect late.write("late") fails io.Error { reason: :changed, .. }
   expect SaveFile.open("a/save").1 == "other".bytes
+}
+
+test "a new game that another has put in an empty save can be saved over" {
+  io.save("a", "This is in the folder's way.")
+  var (late, _) = SaveFile.open("a/save")
+  late.assume_if_empty(copy "start".bytes)
+  io.remove("a")
+  {
+    var (other, _) = SaveFile.open("a/save")
+    other.write("start")
+  }
+
+  late.write("late")
+  expect io.read("a/save") == "late".bytes
 }
 
 test "a disk with no locks is saved to, by only one of two games" {
   Fs.has_flock = false
   var (first, _) = SaveFile.open("save")
   var (second, _) = SaveFile.open("save")
-  first.write("first", "start")
-  expect second.write("second", "start") fails io.Error { reason: :changed, .. }
+  first.write("first")
+  expect second.write("second") fails io.Error { reason: :changed, .. }
   expect io.read("save") == "first".bytes
 }
 
 test "a save that's removed, or replaced by a copy, is written and locked again" {
   var (file, _) = SaveFile.open("a/save")
-  file.write("one", "")
+  file.write("one")
   if each(true, false) { io.remove_tree("a") } else { io.save("a/save", "one") }
-  file.write("two", "one")
+  file.write("two")
   expect io.read("a/save") == "two".bytes
   expect SaveFile.open("a/save") fails io.Error { reason: :busy, .. }
 }
 
 test "a write that fails at any step leaves a whole save and its lock, and the next one works" {
   var (file, _) = SaveFile.open("a/save")
-  file.write("one", "")
+  file.write("one")
   Fs.failing_changes = [Fs.changes_tried + each(0..8)]
-  file.write("two", "one") catch _ {}
+  file.write("two") catch _ {}
   Fs.failing_changes = []
   expect ["one", "two"].has(io.read_text("a/save")) and io.list_names("a") == ["save"]
   expect SaveFile.open("a/save") fails io.Error { reason: :busy, .. }
-  file.write("three", "one")
+  file.write("three")
   expect io.read("a/save") == "three".bytes
 }
 
@@ -100,9 +114,9 @@ test "a power cut leaves the old save or the new, and the new if the write had w
   var is_written = true
   {
     var (file, _) = SaveFile.open("a/save")
-    file.write("one", "")
+    file.write("one")
     Disk.power_loss_after = each(0..10)
-    file.write("two", "one") catch _ { is_written = false }
+    file.write("two") catch _ { is_written = false }
   }
 
   Disk.restart(each(0..10))
@@ -114,8 +128,8 @@ test "the largest save that's written can be read, and a larger one is neither" 
   largest = List.filled(max_bytes, u8(1))
   {
     var (file, _) = SaveFile.open("save")
-    file.write(largest, "")
-    expect file.write(largest + [1], largest) fails io.Error { reason: :too_large, .. }
+    file.write(largest)
+    expect file.write(largest + [1]) fails io.Error { reason: :too_large, .. }
   }
 
   expect SaveFile.open("save").1.size == max_bytes

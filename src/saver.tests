@@ -433,11 +433,12 @@ test "whatever is done to the save, a change is saved unless that would overwrit
     game = start()
     var last = saved()
 
-    // Each kind follows each other, with a move after both.
+    // Each kind follows each other, with a change after both. A deal is quicker to draw than a
+    // move.
     for meddling in meddlings().flat_map(second => [first, second]) {
       meddling.apply(last)
       foreign = foreign_contents(last)
-      screen = press(game, "s")
+      screen = press(game, "d")
       expect screen.contains("Not saved") == (foreign is not none)
       if foreign is some(contents) {
         expect saved() == contents
