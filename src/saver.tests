@@ -321,6 +321,15 @@ fn overwrite_save(contents: [u8]) {
   })
 }
 
+// As `mv` does, this puts another file in its place.
+fn rename_over_save(contents: [u8]) {
+  main_host().run_function(() => {
+    io.make_folders(usual_folder)
+    io.save("/home/ann/copy", contents)
+    io.rename("/home/ann/copy", usual_save)
+  })
+}
+
 fn expect_not_saved(screen: Str, stack: Str, moves: Int) {
   expect seen.stack_panel(screen).letters == stack and screen.contains("Moves {moves} ")
   expect screen.contains("Not saved")
@@ -404,11 +413,7 @@ fn Contents.bytes(self, last: [u8]) -> List<u8> {
 fn Meddling.apply(self, last: [u8]) {
   match self {
     :overwrite(contents) => overwrite_save(contents.bytes(last))
-    :rename_over(contents) => main_host().run_function(() => {
-      io.make_folders(usual_folder)
-      io.save("/home/ann/copy", contents.bytes(last))
-      io.rename("/home/ann/copy", usual_save)
-    })
+    :rename_over(contents) => rename_over_save(contents.bytes(last))
     :remove => remove_file(usual_save)
     :remove_folder => main_host().run_function(() => io.remove_tree(usual_folder))
   }
@@ -447,5 +452,29 @@ test "whatever is done to the save, a change is saved unless that would overwrit
         last = saved()
       }
     }
+  })
+}
+
+test "quitting writes a missing or emptied save again" with scenarios {
+  on_machine(() => {
+    game = start()
+    _ = press(game, "kkks")
+    each(Meddling.remove, :overwrite(:empty), :remove_folder).apply(saved())
+    (key, exit_code) = each(("q", 0), ("\x03", 130))
+    game.type_text(key)
+    expect game.wait_for_exit(5s) == exit_code and not has_warned(game)
+    expect_shown(screen_of(start()), "ABCABCAB", solved_heading)
+  })
+}
+
+test "quitting straight after a backup is restored gives the warning" with scenarios {
+  on_machine(() => {
+    backup = make_backup()
+    game = start()
+    _ = press(game, "s")
+    if each(true, false) { overwrite_save(backup) } else { rename_over_save(backup) }
+    quit(game)
+    expect has_warned(game) and saved() == backup
+    expect_shown(screen_of(start()), "ABCABCAB", solved_heading)
   })
 }
