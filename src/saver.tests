@@ -478,3 +478,23 @@ test "quitting straight after a backup is restored gives the warning" with scena
     expect_shown(screen_of(start()), "ABCABCAB", solved_heading)
   })
 }
+
+test "whatever is done to the save, quitting leaves the progress in it or gives the warning"
+    with scenarios {
+  set_time_limit(120s)
+  on_machine(() => {
+    set_locks(each(true, false))
+    game = start()
+    screen = press(game, "d")
+    last = saved()
+    each(meddlings()).apply(last)
+    foreign = foreign_contents(last)
+    is_intact = read_file_bytes(usual_save) == last
+    can_write = each(true, false)
+    if not can_write { set_mode(usual_folder, 0o555) }
+    quit(game)
+    expect save_opens_as(screen) == (is_intact or (foreign is none and can_write))
+    expect has_warned(game) == not save_opens_as(screen)
+    if foreign is some(contents) { expect saved() == contents }
+  })
+}
