@@ -24,6 +24,7 @@ None.
     only one.
 14. The game never saves over what something else has put in its save, unless that arrives in the
     instant of saving.
+15. If I quit and see no warning, the save holds the progress that I last saw.
 
 ## Other rules
 - A slide depends only on the run's lowest layer, which has just one other place to go.
@@ -75,6 +76,8 @@ None.
   be, the first to save there keeps it, and the other doesn't overwrite that progress.
 - On a disk that has no locks, a second game isn't refused, but can't overwrite the first one's
   progress.
-- If the last try at saving fails, a line on standard error says why. The exit status is as usual.
+- Quitting, by `q` or Ctrl-C, writes a missing or emptied save again. If it can't, or the file holds
+  something else, or the last try at saving fails, a line on standard error says that the progress
+  wasn't saved, and why. The exit status is as usual.
 - So that no file can crash the game, a save has at most 4 MB, which is several hundred thousand
   moves. A larger one is neither read nor written. One whose deal is past 10^15 counts as damaged.

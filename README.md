@@ -48,7 +48,9 @@ afresh,** quit the game and delete the file:
     rm "${XDG_STATE_HOME:-$HOME/.local/state}/stacking-faults/progress"
 
 **Quit before you restore a backup,** too. If the file is changed during a game, the game leaves it
-alone and can't save, until the file is missing, empty or just as that game last saved it.
+alone and can't save, until the file is missing, empty or just as that game last saved it. A save
+that's deleted or emptied is written again at the next change, or on quitting. If you quit and your
+progress isn't in the file, a line on standard error says so.
 
 The game won't start on a save that's damaged or can't be read, or that another game is using, and
 leaves that file as it is. If it can't write the save, you can still play, and the screen says "Not

@@ -31,6 +31,12 @@ pub fn SaveFile.assume_if_empty(edit self, take new_game: List<u8>) {
   if @last.is_empty() { @last = new_game }
 }
 
+// Whether the file can be seen to hold what this game last saved.
+pub fn SaveFile.is_intact(self) -> Bool {
+  // The size comes first, since reading a pipe that was put there would wait forever.
+  (io.stat(@path)?.size == @last.size and io.read(@path, max_bytes) == @last) catch _ { false }
+}
+
 // After a crash, the file has all of `contents`, or is as it was. Fails with :changed if something
 // else has been put in it.
 pub fn SaveFile.write(edit self, contents: [u8]) fails io.Error {

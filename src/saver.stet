@@ -23,8 +23,13 @@ pub fn Saver.keep(edit self, progress: Progress) {
   if @last_tried != progress { @save(progress) }
 }
 
+// Afterward the file holds `progress`, or `failure` says why it doesn't.
 pub fn Saver.finish(edit self, progress: Progress) {
-  if @last_tried != progress or @failure is not none { @save(progress) }
+  if @last_tried != progress or not @is_still_saved() { @save(progress) }
+}
+
+fn Saver.is_still_saved(self) -> Bool {
+  @failure is none and @file is some(file) and file.is_intact()
 }
 
 fn Saver.save(edit self, progress: Progress) {

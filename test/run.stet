@@ -129,6 +129,15 @@ fn main() {
     other.quit()
   }
 
+  // They also have to let it make them again on quitting.
+  var bereft = Player.start("{path} --save new/folder/save")
+  bereft.press("", "★ 3/36")
+  if exec.run("rm -r new", timeout: 10s).code() != 0 { panic("the folder is still there") }
+  bereft.quit()
+  var heir = Player.start("{path} --save new/folder/save")
+  heir.press("", "★ 3/36")
+  heir.quit()
+
   var beside = Player.start("{path} --save new/folder/../save")
   beside.press("", "q quit")
   if beside.screen.frame(0).text().contains("Not saved") { panic("a path with .. wasn't saved") }
