@@ -498,3 +498,42 @@ test "whatever is done to the save, quitting leaves the progress in it or gives 
     if foreign is some(contents) { expect saved() == contents }
   })
 }
+
+// Only the loser may give the warning. Returns the screen of the next game.
+fn quit_and_reopen(winner: HostProcess, loser: HostProcess) -> Text {
+  quit(winner)
+  quit(loser)
+  expect has_warned(loser) and not has_warned(winner)
+  screen_of(start())
+}
+
+test "with no locks, a game with a slow disk doesn't save over one that was quicker"
+    with scenarios {
+  on_machine(() => {
+    set_locks(false)
+    (quick, slow) = (start(), start())
+    _ = press(quick, "kkk")
+    scenarios.set_disk_fault(:slow(500ms))
+    slow.type_text("n")
+    scenarios.wait(100ms)
+    scenarios.set_disk_fault(:ok)
+    expect_shown(press(quick, "s"), "ABCABCAB", solved_heading)
+    expect_not_saved(press(slow, ""), "ACBCABABA", 0)
+    expect_shown(quit_and_reopen(quick, slow), "ABCABCAB", solved_heading)
+  })
+}
+
+test "with no locks, the first game to save a change keeps the file, though it started later"
+    with scenarios {
+  on_machine(() => {
+    set_locks(false)
+    earlier = start()
+    _ = press(earlier, "sksks")
+    later = start()
+    expect_shown(screen_of(later), "ACBACABC", "1/12 One fault (3C) ☆☆☆ Moves 3 Par 1 ★ 0/36")
+    _ = press(later, "x")
+    expect_not_saved(press(earlier, "u"), "ACBCBCAB", 2)
+    reopened = quit_and_reopen(later, earlier)
+    expect_shown(reopened, "ABCACABC", "1/12 One fault (3C) ☆☆☆ Moves 0 Par 1 ★ 0/36")
+  })
+}
