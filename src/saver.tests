@@ -1,5 +1,6 @@
 // These tests play whole games on a simulated machine, whose disk they share.
 import file_details
+import sim
 import extra/tui
 import server/scenarios {
   HostProcess, becomes_true, main_host, read_file_bytes, remove_file, run_command, start_command,
@@ -535,5 +536,78 @@ test "with no locks, the first game to save a change keeps the file, though it s
     expect_not_saved(press(earlier, "u"), "ACBCBCAB", 2)
     reopened = quit_and_reopen(later, earlier)
     expect_shown(reopened, "ABCACABC", "1/12 One fault (3C) ☆☆☆ Moves 0 Par 1 ★ 0/36")
+  })
+}
+
+test "whatever is done to the save while the disk is slow, the game neither overwrites it nor misses it"
+    with scenarios {
+  set_time_limit(120s)
+  on_machine(() => {
+    set_locks(each(true, false))
+    game = start()
+    screen = press(game, "d")
+    last = saved()
+
+    // Quitting now takes three syncs: of the missing file's name, the new file, and its name.
+    remove_file(usual_save)
+    scenarios.set_disk_fault(:slow(500ms))
+    game.type_text("q")
+    scenarios.wait(each(250ms, 750ms, 1250ms))
+    expect game.exit_code() is none
+    scenarios.set_disk_fault(:ok)
+    each(meddlings()).apply(last)
+    foreign = foreign_contents(last)
+    expect game.wait_for_exit(5s) == 0
+    expect has_warned(game) == not save_opens_as(screen)
+    if foreign is some(contents) { expect saved() == contents }
+  })
+}
+
+test "with no locks, the first of two slow saves keeps the file, however soon the second begins"
+    with scenarios {
+  on_machine(() => {
+    set_locks(false)
+    (earlier, later) = (start(), start())
+    (first, second) = each((earlier, later), (later, earlier))
+    scenarios.set_disk_fault(:slow(500ms))
+    first.type_text("kkks")
+    scenarios.wait(each(1ms, 250ms, 499ms, 750ms, 1250ms))
+
+    // Even a game that has made the same move has lost the file.
+    second.type_text(each("d", "kkks"))
+    scenarios.wait(2s)
+    scenarios.set_disk_fault(:ok)
+    expect screen_of(second).contains("Not saved") and press(second, "u").contains("Not saved")
+    expect_shown(screen_of(first), "ABCABCAB", solved_heading)
+    expect_shown(quit_and_reopen(first, second), "ABCABCAB", solved_heading)
+  })
+}
+
+test "with no locks, however two saves overlap, one is kept and the other game says so"
+    with scenarios {
+  set_time_limit(120s)
+  on_machine(() => {
+    set_locks(false)
+    (dealer, slider) = (start(), start())
+    scenarios.set_disk_fault(:slow(500ms))
+    simulate(only: [], () => {
+      sim.set_max_delay(100ms)
+      dealer.type_text("d")
+      slider.type_text("kkks")
+      scenarios.wait(10s)
+    })
+
+    scenarios.set_disk_fault(:ok)
+    (winner, loser) = if save_opens_as(screen_of(dealer)) {
+      (dealer, slider)
+    } else {
+      (slider, dealer)
+    }
+
+    kept = saved()
+    expect press(loser, "n").contains("Not saved") and saved() == kept
+    shown = screen_of(winner)
+    expect not shown.contains("Not saved")
+    expect seen.heading(quit_and_reopen(winner, loser)) == seen.heading(shown)
   })
 }
