@@ -18,7 +18,8 @@ None.
    stack with B and C exchanged.
 10. Leaving a level or the game, and coming back, never changes my stack, my count, what I can undo
     or the stars that I can earn.
-11. However the game ends, its save opens again, with every star that it had saved.
+11. However the game ends, its save opens again, with every star that it had saved, and a killed game
+    locks nobody out.
 12. Taking back a `d` gives me exactly the attempt that it dropped.
 13. Taking back a `d` never gives a star or takes one away, and a deal that was hinted still earns
     only one.
@@ -74,8 +75,12 @@ None.
   is played without saving.
 - While the save can't be created, a second game isn't refused, and both say "Not saved". Once it can
   be, the first to save there keeps it, and the other doesn't overwrite that progress.
-- On a disk that has no locks, a second game isn't refused, but can't overwrite the first one's
-  progress.
+- On a disk that has no locks, a second game isn't refused. Once both are running, the first to save a
+  change keeps the file, whichever started first. The other leaves it alone, and says "Not saved" once
+  it tries to save. If both save at so nearly the same instant that one still replaces the other's
+  progress, the game that lost says so at its next change, or on quitting.
+- Games go by what the file holds. So if the one that kept it goes back to exactly the progress that
+  the other last saved, whichever saves the next change keeps it.
 - Quitting, by `q` or Ctrl-C, writes a missing or emptied save again. If it can't, or the file holds
   something else, or the last try at saving fails, a line on standard error says that the progress
   wasn't saved, and why. The exit status is as usual.

@@ -54,8 +54,12 @@ progress isn't in the file, a line on standard error says so.
 
 The game won't start on a save that's damaged or can't be read, or that another game is using, and
 leaves that file as it is. If it can't write the save, you can still play, and the screen says "Not
-saved" until it can. A save is limited to 4 MB, which is several hundred thousand moves. On a disk
-that has no locks, a second game isn't refused, so run only one at a time there.
+saved" until it can. A save is limited to 4 MB, which is several hundred thousand moves.
+
+On a disk that has no locks, a second game isn't refused. Once both are running, the first to save a
+change keeps the file, and the other says "Not saved" when it tries to save. If both save at nearly
+the same instant, one can still replace the other's progress. The game that lost then says so at its
+next change, or on quitting. So run only one at a time there.
 
 ## What's proved
 These rules hold for stacks of any size, and for every deal of every level, with three gaps:

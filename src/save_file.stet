@@ -75,7 +75,15 @@ fn SaveFile.replace(edit self, contents: [u8]) {
     :failed(reason) => fail io.error(@path, reason)
   }
 
-  publish(draft, contents) catch e {
+  {
+    lock(draft)
+    draft.write_at(0, contents)
+    draft.sync()
+
+    // A sync can take seconds, so look again. Nothing may wait between this and the rename.
+    @reclaim()
+    publish(draft)
+  } catch e {
     // A rename that reports a failure may still have happened.
     if is_at(draft, @path) {
       (@held, @last) = (draft, contents)
@@ -90,10 +98,7 @@ fn SaveFile.replace(edit self, contents: [u8]) {
   io.sync_parent(target)
 }
 
-fn publish(draft: io.File, contents: [u8]) {
-  lock(draft)
-  draft.write_at(0, contents)
-  draft.sync()
+fn publish(draft: io.File) {
   match Disk.publish(draft.handle, even_if_canceled: true, stays_open: true) {
     :done => {}
     :failed(reason) => fail draft.error(reason)
@@ -131,7 +136,7 @@ fn open_locked(path: Path) -> io.File {
   file
 }
 
-// On a disk with no locks, a second game isn't refused, but `reclaim` still stops it from saving.
+// On a disk with no locks, a second game isn't refused, but `reclaim` stops whichever saves later.
 fn lock(file: io.File) {
   file.lock(0s) catch io.Error { reason: :unsupported, .. } {}
 }

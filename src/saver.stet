@@ -25,7 +25,11 @@ pub fn Saver.keep(edit self, progress: Progress) {
 
 // Afterward the file holds `progress`, or `failure` says why it doesn't.
 pub fn Saver.finish(edit self, progress: Progress) {
-  if @last_tried != progress or not @is_still_saved() { @save(progress) }
+  if @last_tried == progress and @is_still_saved() { return }
+  @save(progress)
+
+  // The file may have been changed while that save waited for its last sync.
+  if @failure is none and not @is_still_saved() { @save(progress) }
 }
 
 fn Saver.is_still_saved(self) -> Bool {

@@ -219,7 +219,10 @@ test "games that start while one is saving are all refused" with scenarios {
     simulate(only: [], () => {
       game.type_text("sss")
       others = [start_command("", has_terminal: true), start_command("", has_terminal: true)]
-      for other in others { expect other.wait_for_exit(5s) == 1 }
+
+      // The simulator may pause any of them for seconds at a file operation.
+      for other in others { expect other.wait_for_exit(30s) == 1 }
+      expect becomes_true(30s, () => screen_of(game).contains("Moves 3"))
     })
 
     expect_shown(press(game, ""), "ACABABCA", "1/12 One fault (3C) ☆☆☆ Moves 3 Par 1 ★ 0/36")
@@ -571,7 +574,9 @@ test "with no locks, the first of two slow saves keeps the file, however soon th
     (first, second) = each((earlier, later), (later, earlier))
     scenarios.set_disk_fault(:slow(500ms))
     first.type_text("kkks")
-    scenarios.wait(each(1ms, 250ms, 499ms, 750ms, 1250ms))
+
+    // A simulated rename takes 2 ms, and anything closer than that is the same instant.
+    scenarios.wait(each(10ms, 250ms, 499ms, 750ms, 1250ms))
 
     // Even a game that has made the same move has lost the file.
     second.type_text(each("d", "kkks"))
