@@ -177,6 +177,24 @@ test "the save is where the option or the variables say" with scenarios {
   })
 }
 
+test "a relative XDG_STATE_HOME counts as unset" with scenarios {
+  on_machine(() => {
+    value = each("rel", "./rel", "../rel", ".", "~/rel")
+    quit(start("XDG_STATE_HOME={value}"), "kkks")
+    expect read_file_bytes("{value}/stacking-faults/progress") is none
+    expect_shown(screen_of(start()), "ABCABCAB", solved_heading)
+  })
+}
+
+test "with that and no home folder, the game is played without saving" with scenarios {
+  scenarios.run(main.main, autostart: false, () => {
+    game = start("XDG_STATE_HOME=rel")
+    expect_not_saved(press(game, "kkks"), "ABCABCAB", 1)
+    quit(game)
+    expect has_warned(game) and read_file_bytes("rel/stacking-faults/progress") is none
+  })
+}
+
 // Returns the one line that says why.
 fn refusal() -> Text {
   before = read_file_bytes(usual_save)
