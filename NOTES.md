@@ -73,6 +73,8 @@ None.
   in use by another game is refused with one line and exit status 1, and is left as it was.
 - Missing folders are made for `--save` too. With no `--save`, `$XDG_STATE_HOME` or `$HOME`, the game
   is played without saving.
+- An `$XDG_STATE_HOME` that doesn't begin with `/` counts as unset. A relative `--save` or `$HOME`
+  starts from the working folder.
 - While the save can't be created, a second game isn't refused, and both say "Not saved". Once it can
   be, the first to save there keeps it, and the other doesn't overwrite that progress.
 - On a disk that has no locks, a second game isn't refused. Once both are running, the first to save a

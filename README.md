@@ -42,10 +42,13 @@ return to. The game saves all that as you play, with your stars and the level th
 opens there next time.
 
 The save is `stacking-faults/progress` under `$XDG_STATE_HOME`, or under `~/.local/state` if that's
-unset or empty. `--save FILE` uses another file, so that two people can share a computer. **To start
-afresh,** quit the game and delete the file:
+unset or doesn't begin with `/`. `--save FILE` uses another file, so that two people can share a
+computer. **To start afresh,** quit the game and delete the file:
 
-    rm "${XDG_STATE_HOME:-$HOME/.local/state}/stacking-faults/progress"
+    case "$XDG_STATE_HOME" in
+      /*) rm "$XDG_STATE_HOME/stacking-faults/progress" ;;
+      *) rm "$HOME/.local/state/stacking-faults/progress" ;;
+    esac
 
 **Quit before you restore a backup,** too. If the file is changed during a game, the game leaves it
 alone and can't save, until the file is missing, empty or just as that game last saved it. A save

@@ -59,8 +59,18 @@ fn run_on_screen(edit app: App) -> ui.Ending {
 
 fn save_path(options: Options) -> Path? {
   options.save?.path()
-    else settings.path("XDG_STATE_HOME/stacking-faults/progress")
+    else xdg_save_path()
     else settings.path("HOME/.local/state/stacking-faults/progress")
+}
+
+// The XDG standard says that a relative folder counts as unset.
+fn xdg_save_path() -> Path? {
+  folder = try settings.text("XDG_STATE_HOME")
+  if folder.starts_with("/") {
+    settings.path("XDG_STATE_HOME/stacking-faults/progress")
+  } else {
+    none
+  }
 }
 
 // Why the game won't start on a file.

@@ -19,7 +19,10 @@ fn wait_for(terminal: net.Conn, edit screen: tui.Pane, text: Str) {
 fn program() -> exec.Command { settings.program("PROGRAM") else panic("PROGRAM isn't set") }
 
 // This keeps the save in the script's folder, and away from the real one.
-fn variables() -> List<exec.EnvVar> { [exec.EnvVar { name: "XDG_STATE_HOME", value: "state" }] }
+fn variables() -> List<exec.EnvVar> {
+  here = exec.output("pwd", timeout: 10s)
+  [exec.any_env("XDG_STATE_HOME", "{here.trim()}/state")]
+}
 
 type Player { child: exec.Child, screen: tui.Pane }
 
