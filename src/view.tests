@@ -514,6 +514,15 @@ test "nor does a key that's refused, the help, the list or a visit to another le
   expect screen_after("sd" + between + "u") == screen_after("s")
 }
 
+test "Ctrl-H undoes a move and takes back a deal, and isn't a hint" {
+  var app = App.new()
+  (tip, heading) = (levels[0].tip, "(3C) ☆☆☆ Moves 0 Par 1 ★ 0/36")
+  expect_after(edit app, "s\x08", "ABCACABC", heading, tip)
+  expect_after(edit app, "sd\x08", "ACABABCA", "(3C) ☆☆☆ Moves 1 Par 1 ★ 0/36", tip)
+  expect_after(edit app, "\x08", "ABCACABC", heading, tip)
+  expect type_keys(edit app, "kkks").contains("★★★ Solved")
+}
+
 test "a hinted deal that's returned to still earns one star" {
   var app = App.new()
   verdict = "★☆☆ Solved in 1 move, on par. Try a new deal without hints."
