@@ -323,3 +323,23 @@ test "a puzzle that's out of sight changes only by a key that the screen offers"
   _ = type_keys(edit app, cover.typed)
   expect_hidden_puzzle_is_safe(app, (columns, rows))
 }
+
+test "on every screen, it makes no difference which byte the terminal sends for Backspace" (
+  level: SmallLevel,
+  presses: Presses,
+  cover: Cover,
+  rows: Rows,
+  follows_escape: Bool,
+) {
+  set_time_limit(120s)
+  var app = App.new()
+  app.change_level(level)
+  for press in presses { _ = type_keys(edit app, press.typed) }
+  _ = type_keys(edit app, cover.typed)
+
+  var other = copy app
+  before = if follows_escape { "\x1b" } else { "" }
+  expect type_keys(edit other, "{before}\x08", (80, rows))
+    == type_keys(edit app, "{before}\x7f", (80, rows))
+  expect other == app
+}
