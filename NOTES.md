@@ -58,6 +58,7 @@ None.
 - From the third level on, slides alone can't meet par.
 - The top layer and the seed have only one neighbor, so they're never marked.
 - Alt and a key count as Esc and then that key, since a terminal sends the same for both.
+- Ctrl-H is Backspace on every screen, and never a hint.
 - The game takes the mouse, and ignores it.
 - A window that's too small for the whole stack, the help or the list shows the size that it needs
   instead. Only the keys that lead to another screen work there: `q`, opening or closing the help or

@@ -121,4 +121,8 @@ fn on(keys: [Key], edit app: App, action: fn(edit App)) {
   if is_any_pressed(keys) { app.act(action) }
 }
 
-fn is_any_pressed(keys: [Key]) -> Bool { keys.any(key => ui.is_pressed(key)) }
+fn is_any_pressed(keys: [Key]) -> Bool {
+  keys.any(key => ui.is_pressed(key))
+    // Some terminals send Ctrl-H for Backspace.
+    or (keys.has(:backspace) and ui.is_pressed(:char('h'), mods: :ctrl))
+}
