@@ -48,6 +48,7 @@ None.
   names the deal that `u` returns to. There, the cursor is on layer 1 with nothing in hand.
 - After it's taken back, `d` goes on from the deal that was returned to, so the deals that were passed
   over come again. The "four before it" in rule 9 go by the deals' numbers.
+- Neither `x` nor `h` can be taken back.
 - A level keeps the best stars from any of its deals.
 - `d` never runs out. It, opening a level and starting the game are as quick at a late deal as at an
   early one. A stack may come back five or more deals later, and a hint counts only against the deal
@@ -57,7 +58,8 @@ None.
 - Every deal of a level has the same par, and the same length of shortest solution.
 - From the third level on, slides alone can't meet par.
 - The top layer and the seed have only one neighbor, so they're never marked.
-- Alt and a key count as Esc and then that key, since a terminal sends the same for both.
+- Alt and a key count as Esc and then that key, since a terminal sends the same for both. Alt-`[` and
+  Alt-Shift-`O` don't, since they're how the code for a key such as an arrow begins.
 - Ctrl-H is Backspace on every screen, and never a hint.
 - The game takes the mouse, and ignores it.
 - A window that's too small for the whole stack, the help or the list shows the size that it needs
@@ -72,10 +74,11 @@ None.
   so saving fails. It works again once the file is missing, empty or just as this game last saved it.
 - A missing or empty save starts a new game. One that can't be read, is damaged, isn't a save or is
   in use by another game is refused with one line and exit status 1, and is left as it was.
-- Missing folders are made for `--save` too. With no `--save`, `$XDG_STATE_HOME` or `$HOME`, the game
-  is played without saving.
+- Missing folders are made for `--save` too, but not one that `..` follows or that a link leads to.
+  There the game says "Not saved".
+- With no `--save`, `$XDG_STATE_HOME` or `$HOME`, the game is played without saving.
 - An `$XDG_STATE_HOME` that doesn't begin with `/` counts as unset. A relative `--save` or `$HOME`
-  starts from the working folder.
+  starts from the working folder. The game doesn't expand `~`.
 - While the save can't be created, a second game isn't refused, and both say "Not saved". Once it can
   be, the first to save there keeps it, and the other doesn't overwrite that progress.
 - On a disk that has no locks, a second game isn't refused. Once both are running, the first to save a

@@ -136,7 +136,10 @@ These rules hold for stacks of any size, and for every deal of every level, with
 - All that happens on the disk: that a change is saved before it's shown, that a kill, a power cut or
   a failing disk leaves a whole save, that a second game is refused, and when "Not saved" shows.
   These run on a simulated machine. test/run.stet also kills the built program, starts others while
-  it's saving, and times reopening it at deal 3,000.
+  it's saving, deletes its save's folder, and times reopening it at deal 3,000.
+- That what something else puts in the save is left alone, that quitting leaves your progress there
+  or warns you, and which of two games keeps the file on a disk with no locks. The save is changed in
+  16 ways on that simulated machine: between changes, before quitting and during each slow sync.
 - That a save which is cut short is refused, that a forged one which is accepted can be played, and
   that one from before a deal could be taken back still opens.
 - That the solver's counts, behind hints and the third star, are the shortest. The gate checks every
