@@ -1,4 +1,4 @@
-import ./helpers { letters, with_mirror_image }
+import ./helpers { SmallLevel, letters, pars, with_mirror_image }
 
 fn Campaign.change_level(edit self, by: Int) {
   self = Campaign(Progress { ..@progress([]), level_index: @level_index + by })
@@ -48,7 +48,7 @@ test "on every level, no deal is one of the four before it, or the mirror image 
   for _ in 1..=40 {
     start = letters(campaign.puzzle().start())
     expect not starts.last_items(4).flat_map(word => with_mirror_image(word)).has(start)
-    expect campaign.puzzle().par() == [1, 2, 1, 1, 2, 2, 3, 3, 4, 4, 4, 5][campaign.level_index]
+    expect campaign.puzzle().par() == pars[campaign.level_index]
     expect campaign.solver.fewest_moves(campaign.puzzle().start())
       == campaign.level().fewest_moves()
     starts.push(start)
@@ -56,11 +56,8 @@ test "on every level, no deal is one of the four before it, or the mirror image 
   }
 }
 
-type Step = deal(times: Presses) | go_to(SmallLevel) | take_back | hint | solve
-type Presses = Int where 1 <= it <= 8
-
-// Small levels have the fewest stacks, so their deals are the likeliest to affect each other.
-type SmallLevel = Int where 0 <= it < 4
+type Step = deal(times: DealCount) | go_to(SmallLevel) | take_back | hint | solve
+type DealCount = Int where 1 <= it <= 8
 
 test "a level and a deal number give the same puzzle, whatever came before" (steps: List<Step>) {
   set_time_limit(120s)

@@ -1,6 +1,15 @@
-// Lets tests write stacks as letters, from the seed up.
+// What many tests share. They write a stack as its letters, from the seed up.
 import codec
 import ./stack { Lean, Move, Stack }
+
+// Each level's par, and the length of its shortest solution. They're written out, and not read from
+// levels.stet, so that a slip there fails a test.
+pub const pars = [1, 2, 1, 1, 2, 2, 3, 3, 4, 4, 4, 5]
+pub const shortest = [1, 2, 1, 1, 2, 2, 2, 3, 3, 3, 3, 4]
+
+// The index of a level with few stacks. Its deals are the likeliest to affect each other, and it
+// can be won by chance, and so without a hint.
+pub type SmallLevel = Int where 0 <= it < 4
 
 pub fn leans_of(word: Str) -> List<Lean> {
   List.filled_by(word.size - 1, at => {

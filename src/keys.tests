@@ -1,6 +1,6 @@
 // Plays a plain model of the game beside the program, and compares the screen after every key.
 import random
-import ./helpers { leans_after, leans_of }
+import ./helpers { SmallLevel, leans_after, leans_of, pars, shortest }
 import ./levels { levels }
 import ./save_format
 import ./screen as seen
@@ -8,15 +8,15 @@ import ./stack { Lean, Move, Run }
 import ./typing { keys_for_hint, render, type_keys }
 
 table Press | typed: Str {
-  up        | "\x1b[A"
-  down      | "\x1b[B"
-  top       | "\x1b[H"
-  bottom    | "\x1b[F"
-  left      | "\x1b[D"
-  right     | "\x1b[C"
+  up        | typing.up
+  down      | typing.down
+  top       | typing.home
+  bottom    | typing.end
+  left      | typing.left
+  right     | typing.right
   space     | " "
   enter     | "\r"
-  escape    | "\x1b"
+  escape    | typing.escape
   slide     | "s"
   flip      | "f"
   lift      | "r"
@@ -29,9 +29,6 @@ table Press | typed: Str {
   // The game is saved, ended and started again.
   reopen    | "q"
 }
-
-const pars = [1, 2, 1, 1, 2, 2, 3, 3, 4, 4, 4, 5]
-const shortest = [1, 2, 1, 1, 2, 2, 2, 3, 3, 3, 3, 4]
 
 type Model {
   level: Int,
@@ -263,8 +260,6 @@ test "a game that's full of new deals and undos agrees with the model" {
   }
 }
 
-// A small level can be won by chance, and so without a hint.
-type SmallLevel = Int where 0 <= it < 4
 type Presses = List<Press> where it.size <= 16
 
 test "any keys agree with the model" (level: SmallLevel, presses: Presses) {
@@ -338,8 +333,8 @@ test "on every screen, it makes no difference which byte the terminal sends for 
   _ = type_keys(edit app, cover.typed)
 
   var other = copy app
-  before = if follows_escape { "\x1b" } else { "" }
-  expect type_keys(edit other, "{before}\x08", (80, rows))
-    == type_keys(edit app, "{before}\x7f", (80, rows))
+  before = if follows_escape { typing.escape } else { "" }
+  expect type_keys(edit other, before + typing.ctrl_h, (80, rows))
+    == type_keys(edit app, before + typing.backspace, (80, rows))
   expect other == app
 }

@@ -1,10 +1,7 @@
 import ./app { App }
 import ./screen as seen
-import ./typing { down, end, escape, home, type_keys, up }
-
-fn screen_after(typed: Str) -> Text {
-  var app = App.new()
-  type_keys(edit app, typed)
+import ./typing {
+  backspace, down, end, escape, home, left, page_down, page_up, right, screen_after, type_keys, up,
 }
 
 // Each level's row, with one space between its words.
@@ -77,7 +74,7 @@ test "opening another level puts back a carried run" {
 }
 
 test "other keys do nothing in the list, and l does nothing in the help" {
-  others = "sfrhuxdnp? \t\x7f\x1b[C\x1b[D\x1b[5~\x1b[6~"
+  others = "sfrhuxdnp? \t" + backspace + right + left + page_up + page_down
   expect screen_after("nsl" + others) == screen_after("nsl")
   expect screen_after("nsl" + others + "l") == screen_after("ns")
   expect screen_after("?l") == screen_after("?") and screen_after("?l?") == screen_after("")

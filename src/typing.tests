@@ -2,6 +2,7 @@
 import extra/term_ui as ui
 import ./app { App }
 import ./keys
+import ./screen as seen
 import ./view
 
 pub const up = "\x1b[A"
@@ -10,7 +11,11 @@ pub const right = "\x1b[C"
 pub const left = "\x1b[D"
 pub const home = "\x1b[H"
 pub const end = "\x1b[F"
+pub const page_up = "\x1b[5~"
+pub const page_down = "\x1b[6~"
 pub const escape = "\x1b"
+pub const backspace = "\x7f"
+pub const ctrl_h = "\x08"
 
 pub fn render(edit session: ui.Session, edit app: App) -> Text {
   session.render((edit provider) => with ui.View = edit provider { view.show(edit app) }).text()
@@ -28,6 +33,14 @@ pub fn type_keys(edit app: App, typed: Str, size: (Int, Int) = (80, 24)) -> Text
 
   screen
 }
+
+// The screen of a new game, after these keys.
+pub fn screen_after(typed: Str) -> Text {
+  var app = App.new()
+  type_keys(edit app, typed)
+}
+
+pub fn stack_after(typed: Str) -> Text { seen.stack_panel(screen_after(typed)).letters }
 
 // Does just what the words on the screen say.
 pub fn keys_for_hint(screen: Str) -> Text {

@@ -1,14 +1,10 @@
-import ./helpers { letters, stack_of, with_mirror_image }
+import ./helpers { letters, pars, stack_of, with_mirror_image }
 import ./screen as seen
 import ./stack { Move }
-import ./typing { down, end, escape, home, keys_for_hint, left, render, right, type_keys, up }
-
-fn screen_after(typed: Str) -> Text {
-  var app = App.new()
-  type_keys(edit app, typed)
+import ./typing {
+  backspace, ctrl_h, down, end, escape, home, keys_for_hint, left, page_down, page_up, render,
+  right, screen_after, stack_after, type_keys, up,
 }
-
-fn stack_after(typed: Str) -> Text { seen.stack_panel(screen_after(typed)).letters }
 
 test "the screen shows the target, the count to beat and the keys" {
   expect screen_after("").contains(each("Target ABC", "Moves 0  Par 1", "s slide", "▶  1"))
@@ -81,9 +77,9 @@ test "undo and restart put back a carried run, and let go of a selected one" {
 }
 
 test "Backspace, Page Up and Page Down do the same as u, Home and End" {
-  expect screen_after("s\x7f") == screen_after("su")
-  expect screen_after("\x1b[5~") == screen_after(home)
-  expect screen_after("kk\x1b[6~") == screen_after("kk" + end)
+  expect screen_after("s" + backspace) == screen_after("su")
+  expect screen_after(page_up) == screen_after(home)
+  expect screen_after("kk" + page_down) == screen_after("kk" + end)
 }
 
 test "the last line lists the keys that work now" {
@@ -217,7 +213,6 @@ fn expect_all_in_view(screen: Str, app: App) {
 
 test "every level can be played to its end in par, at 80 by 24" {
   set_time_limit(120s)
-  pars = [1, 2, 1, 1, 2, 2, 3, 3, 4, 4, 4, 5]
   earned = [3, 3, 3, 3, 3, 3, 2, 3, 2, 2, 2, 2]
   var app = App.new()
   for index, par in pars {
@@ -504,7 +499,7 @@ test "a restart, a move that isn't counted and a carried run don't end that chan
   var app = App.new()
   expect type_keys(edit app, "sdxrk\r").contains("isn't counted")
   expect type_keys(edit app, " krk").contains("Enter drop it here")
-  expect_after(edit app, "\x7f", "ACABABCA", "(3C) ☆☆☆ Moves 1 Par 1 ★ 0/36", levels[0].tip)
+  expect_after(edit app, backspace, "ACABABCA", "(3C) ☆☆☆ Moves 1 Par 1 ★ 0/36", levels[0].tip)
   panel = seen.stack_panel(type_keys(edit app, ""))
   expect panel.cursor == 1 and panel.held.is_empty()
 }
@@ -517,9 +512,9 @@ test "nor does a key that's refused, the help, the list or a visit to another le
 test "Ctrl-H undoes a move and takes back a deal, and isn't a hint" {
   var app = App.new()
   (tip, heading) = (levels[0].tip, "(3C) ☆☆☆ Moves 0 Par 1 ★ 0/36")
-  expect_after(edit app, "s\x08", "ABCACABC", heading, tip)
-  expect_after(edit app, "sd\x08", "ACABABCA", "(3C) ☆☆☆ Moves 1 Par 1 ★ 0/36", tip)
-  expect_after(edit app, "\x08", "ABCACABC", heading, tip)
+  expect_after(edit app, "s" + ctrl_h, "ABCACABC", heading, tip)
+  expect_after(edit app, "sd" + ctrl_h, "ACABABCA", "(3C) ☆☆☆ Moves 1 Par 1 ★ 0/36", tip)
+  expect_after(edit app, ctrl_h, "ABCACABC", heading, tip)
   expect type_keys(edit app, "kkks").contains("★★★ Solved")
 }
 
