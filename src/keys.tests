@@ -1,322 +1,84 @@
-// Plays a plain model of the game beside the program, and compares the screen after every key.
-import random
-import ./helpers { SmallLevel, leans_after, leans_of, pars, shortest }
-import ./levels { levels }
-import ./save_format
-import ./screen as seen
-import ./stack { Lean, Move, Run }
-import ./typing { keys_for_hint, render, type_keys }
-
-table Press | typed: Str {
-  up        | typing.up
-  down      | typing.down
-  top       | typing.home
-  bottom    | typing.end
-  left      | typing.left
-  right     | typing.right
-  space     | " "
-  enter     | "\r"
-  escape    | typing.escape
-  slide     | "s"
-  flip      | "f"
-  lift      | "r"
-  undo      | "u"
-  restart   | "x"
-  hint      | "h"
-  deal      | "d"
-  next      | "n"
-  previous  | "p"
-  // The game is saved, ended and started again.
-  reopen    | "q"
+// What each key does to a puzzle.
+import ./helpers { SmallLevel }
+import ./typing {
+  Cover, Presses, Rows, app_after, backspace, ctrl_h, down, end, escape, home, left, page_down,
+  page_up, right, screen_after, stack_after, type_keys, up,
 }
 
-type Model {
-  level: Int,
-  deal: Int = 1,
-  // The deal's stack, and the one after each move that's counted. It's empty until that's seen.
-  history: List<List<Lean>> = [],
-  cursor: Int = 1,
-  anchor: Int? = none,
-  carried: Run? = none,
-  stars: List<Int> = List.filled(12, 0),
-  hinted: Set<(Int, Int)> = Set(),
-  // The stack that each level and deal number started from when it was first seen.
-  starts: Map<(Int, Int), Text> = Map(),
-  // The deal and the history of each level that has been left.
-  left: Map<Int, (Int, List<List<Lean>>)> = Map(),
-  // The same for each level whose new deal can still be taken back.
-  dropped: Map<Int, (Int, List<List<Lean>>)> = Map(),
+test "the cursor stops above the seed and at the top" {
+  expect screen_after(down).contains("▶  1")
+  expect screen_after(up.repeat(20)).contains("▶  7")
 }
 
-fn spelled(leans: [Lean], alphabet: Str = "ABC") -> Text {
-  var word = copy alphabet[..1], at = 0
-  for lean in leans {
-    at = (at + if lean is :right { 1 } else { 2 }) % 3
-    word.add(alphabet[at..at + 1])
-  }
-
-  word
+test "Space selects a run upward or downward, and Space or Escape lets it go" {
+  expect screen_after(each("k kk", "kkk jj")).lines().count(line => line.contains("●")) == 3
+  expect screen_after("k kk" + each(" ", escape)) == screen_after("kkk")
 }
 
-fn Model.leans(self) -> List<Lean> { @history[@history.size - 1] }
-
-fn Model.is_won(self) -> Bool {
-  crystal = levels[@level].target.letters().repeat(12)
-  ["ABC", "ACB", "BAC", "BCA", "CAB", "CBA"].any(
-    names => crystal.contains(spelled(@leans(), names))
-  )
+test "sliding the faulty layer solves the puzzle" {
+  expect screen_after(up.repeat(3) + each("s", right)).contains("Solved in 1 move, on par.")
+  expect not screen_after(up.repeat(2) + "s").contains("Solved")
 }
 
-fn Model.run(self) -> Run {
-  if @carried is some(run) {
-    return Run { low: @cursor, high: @cursor + run.high - run.low }
-  }
-
-  other_end = @anchor else @cursor
-  Run { low: min(@cursor, other_end), high: max(@cursor, other_end) }
+test "a layer can't slide further the way that it leans" {
+  screen = screen_after(up.repeat(3) + left)
+  expect screen.contains("Layer 4 already leans left") and screen.contains("Moves 0")
+  expect not screen_after(up.repeat(3) + left + up).contains("already leans")
 }
 
-fn Model.press(edit self, press: Press) {
-  match press {
-    :deal => {
-      if not @dropped.has(@level) { @dropped[@level] = (@deal, @history) }
-      @begin(@level, @deal + 1)
-    }
-    :undo if @dropped.has(@level) => {
-      (deal, history) = @dropped.swap_remove(@level) else panic("it's there")
-      @begin(@level, deal)
-      @history = history
-    }
-    :next => @go_to((@level + 1) % 12)
-    :previous => @go_to((@level + 11) % 12)
-    :reopen => @go_to(@level)
-    :enter if @is_won() => @press(:next)
-    :escape | :undo | :restart => {
-      (@cursor, @anchor, @carried) = (@carried?.low else @cursor, none, none)
-      if press is :undo { @history.truncate(max(@history.size - 1, 1)) }
-      if press is :restart { @history.truncate(1) }
-    }
-    else => if not @is_won() { @press_unsolved(press) }
-  }
+test "a run slides from its lowest layer" {
+  expect stack_after("") == "ABCACABC"
+  expect stack_after("k kks") == "ABABABCA"
 }
 
-fn Model.begin(edit self, level: Int, deal: Int) {
-  self = Model {
-    level,
-    deal,
-    stars: @stars,
-    hinted: @hinted,
-    starts: @starts,
-    left: @left,
-    dropped: @dropped,
-  }
+test "f flips the run" {
+  expect stack_after(" kkf") == "ABACBCAB"
+  expect screen_after("f").contains("two layers or more")
 }
 
-fn Model.go_to(edit self, level: Int) {
-  @left[@level] = (@deal, @history)
-  (deal, history) = copy @left.get_or_insert(level, (1, []))
-  @begin(level, deal)
-  @history = history
+test "a carried run is shown in place, and counts as one move when it's dropped" {
+  expect stack_after("kkkrkk") == "ABCABCBC" and screen_after("kkkrkk").contains("Moves 0")
+  expect stack_after("kkkrkk\r") == "ABCABCBC" and screen_after("kkkrkk\r").contains("Moves 1")
+  expect screen_after("kkkrkk" + escape) == screen_after("kkk")
 }
 
-fn Model.press_unsolved(edit self, press: Press) {
-  run = @run()
-  highest = @leans().size - if @carried is none { 0 } else { run.high - run.low }
-  match (press, copy @carried) {
-    (:up, _) => @cursor = min(@cursor + 1, highest)
-    (:down, _) => @cursor = max(@cursor - 1, 1)
-    (:top, _) => @cursor = highest
-    (:bottom, _) => @cursor = 1
-    (:enter | :space | :lift, some(lifted)) => @play(:reinsert(lifted, @cursor))
-    (:space, none) => @anchor = if @anchor is none { some(@cursor) } else { none }
-    (:slide, none) => @play(:slide(run.low))
-    (:left, none) if @leans()[run.low - 1] is :right => @play(:slide(run.low))
-    (:right, none) if @leans()[run.low - 1] is :left => @play(:slide(run.low))
-    (:flip, none) if run.high > run.low => @play(:flip(run))
-    (:lift, none) => (@cursor, @anchor, @carried) = (run.low, none, some(run))
-    else => {}
-  }
+test "a carried run stops at both ends, and can't be slid or flipped" {
+  expect stack_after("kkk kr" + home) == "ABCABCBC"
+  expect stack_after("kkk kr" + end) == "ACABCABC"
+  expect screen_after("kkk krsf") == screen_after("kkk kr")
 }
 
-fn Model.play(edit self, move: Move) {
-  (@anchor, @carried) = (none, none)
-  after = leans_after(@leans(), move)
-  if after != @leans() {
-    @history.push(after)
-    _ = @dropped.swap_remove(@level)
-  }
-
-  if not @is_won() { return }
-
-  count = @history.size - 1
-  bonus = [pars[@level], shortest[@level]].count(limit => count <= limit)
-  @stars[@level] = max(@stars[@level], if @hinted.has((@level, @deal)) { 1 } else { 1 + bonus })
+test "a carried run doesn't win until it's dropped, and is left behind by a new puzzle" {
+  expect not screen_after("nnnkkkkk kkrjj").contains("Solved")
+  expect screen_after("nnnkkkkk kkrjj\r").contains("Solved")
+  expect screen_after("nnnkkkkk kkrjjppp") == screen_after("")
 }
 
-// The model has no dealer or solver, so it takes a new stack or a hinted run from the screen.
-fn Model.learn(edit self, press: Press?, panel: seen.Panel) {
-  if @history.is_empty() {
-    @history = [leans_of(@starts.get_or_insert((@level, @deal), panel.letters))]
-    expect not @is_won()
-  } else if press == :hint and @carried is none and not @is_won() {
-    @hinted.add((@level, @deal))
-    _ = @dropped.swap_remove(@level)
-    (@cursor, @anchor) = (panel.cursor else panic("the hint has no cursor"), panel.held.last())
-  }
+test "a move that changes nothing isn't counted" {
+  screen = screen_after(each("r\r", "rk\r", "kk kkf"))
+  expect screen.contains("isn't counted") and screen.contains("Moves 0")
 }
 
-fn Model.expect_shown(self, screen: Str) {
-  (level, run, panel) = (levels[@level], @run(), seen.stack_panel(screen))
-  leans = if @carried is some(lifted) {
-    leans_after(@leans(), :reinsert(lifted, @cursor))
-  } else {
-    @leans()
-  }
-
-  held_count = if @anchor is none and @carried is none { 0 } else { run.high - run.low + 1 }
-  expect panel.letters == spelled(leans)
-  expect panel.held == List.filled_by(held_count, at => run.low + at)
-  expect panel.cursor == if @is_won() { none } else { some(@cursor) }
-  expect screen.contains("Solved in") == @is_won()
-  seen.expect_true_side_views(screen)
-
-  deal = if @deal == 1 { "" } else { ", deal {@deal}" }
-  stars = "★".repeat(@stars[@level]) + "☆".repeat(3 - @stars[@level])
-  expect seen.heading(screen)
-    == "{@level + 1}/12 {level.title} ({level.target.name}){deal} {stars}"
-      + " Moves {@history.size - 1} Par {pars[@level]} ★ {@stars.sum()}/36"
+test "undo and restart take moves off the count" {
+  expect screen_after("sks").contains("Moves 2")
+  expect screen_after("sksu") == screen_after("sk")
+  expect screen_after("sksx") == screen_after("k")
+  expect screen_after("u").contains("no move to take back")
 }
 
-type Lockstep { app: App, model: Model, screen: Text = "" }
-
-fn Lockstep.new(level: Int) -> Lockstep {
-  var both = Lockstep { app: App.new(), model: Model { level } }
-  both.app.change_level(level)
-  both.press(none)
-  both
+test "undo and restart put back a carried run, and let go of a selected one" {
+  expect screen_after(each("skkk krk", "skkkk j") + each("u", "x")) == screen_after("kkk")
 }
 
-fn Lockstep.press(edit self, press: Press?) {
-  @screen = type_keys(edit @app, press?.typed else "")
-  if press == :reopen {
-    saved = save_format.encode(@app.progress())
-    @app = App.resume(save_format.decode(saved) else panic("the save was refused"))
-    @screen = type_keys(edit @app, "")
-  }
-
-  if press is some(pressed) { @model.press(pressed) }
-  @model.learn(press, seen.stack_panel(@screen))
-  @model.expect_shown(@screen)
-  if press == :deal {
-    expect seen.message(@screen) == "Press u to go back to deal {@model.dropped[@model.level].0}."
-  }
+test "a solved stack stays solved until a move is taken back" {
+  expect screen_after("kkkss").contains("Solved in 1 move, on par.")
+  expect screen_after("kkksu").replace("★★★", "☆☆☆").replace("★ 3", "★ 0") == screen_after("kkk")
 }
 
-// Random keys alone would hardly ever win, so this does what a hint says.
-fn Lockstep.follow_hint(edit self) {
-  @press(:hint)
-  if not @screen.contains("to go") { return }
-  var keys = keys_for_hint(@screen)
-  while Press.all.first_where(press => keys.starts_with(press.typed)) is some(press) {
-    @press(press)
-    keys = keys.trim_prefix(press.typed)
-  }
-}
-
-test "a long game on each level agrees with the model" {
-  set_time_limit(120s)
-  level = each(0..levels.size)
-  var both = Lockstep(level), rng = random.new(level)
-  for _ in 0..400 {
-    press = rng.choice(Press.all) else panic("there are keys")
-
-    // A change of puzzle is rare, so that an attempt has time to get somewhere.
-    if press is :deal | :next | :previous | :restart | :reopen and rng.below(6) > 0 { continue }
-    if press is :hint and rng.below(3) > 0 { both.follow_hint() } else { both.press(press) }
-  }
-}
-
-test "a game that's full of new deals and undos agrees with the model" {
-  set_time_limit(120s)
-  level = each(0..4)
-  presses: List<Press> = [
-    :deal,
-    :deal,
-    :deal,
-    :undo,
-    :undo,
-    :undo,
-    :slide,
-    :up,
-    :lift,
-    :restart,
-    :hint,
-    :reopen,
-  ]
-  var both = Lockstep(level), rng = random.new(level)
-  for _ in 0..300 {
-    press = rng.choice(presses) else panic("there are keys")
-    if press is :hint and rng.below(2) > 0 { both.follow_hint() } else { both.press(press) }
-  }
-}
-
-type Presses = List<Press> where it.size <= 16
-
-test "any keys agree with the model" (level: SmallLevel, presses: Presses) {
-  set_time_limit(120s)
-  var both = Lockstep(level)
-  for press in presses { both.press(press) }
-}
-
-fn shows_puzzle(screen: Str) -> Bool { screen.contains("Your stack") }
-
-// Tries every key that the view listens for, so a key that's added later is covered too.
-fn expect_hidden_puzzle_is_safe(app: App, size: (Int, Int)) {
-  var session = ui.Session.new(size), before = copy app
-  screen = render(edit session, edit before)
-  if shows_puzzle(screen) { return }
-
-  for event in session.active_events() {
-    var after = copy app, trial = ui.Session.new(size)
-    trial.send_event(event)
-    _ = render(edit trial, edit after)
-    if event is :key(:char('n' | 'p'), _) and screen.contains("n or p") {
-      expect after.game.puzzle != app.game.puzzle and after.campaign.stars == app.campaign.stars
-    } else if event is :key(:enter, _) and screen.contains("Enter open it") {
-      level = app.campaign.level_index
-      expect after.progress().attempts[level] == app.progress().attempts[level]
-      expect after.campaign.stars == app.campaign.stars
-    } else {
-      expect after.game == app.game and after.campaign == app.campaign
-      expect after.cursor == app.cursor and after.hand == app.hand
-    }
-  }
-}
-
-table Cover          | typed: Str {
-  nothing            | ""
-  help               | "?"
-  list               | "l"
-  list_on_next_level | "lj"
-}
-
-// These reach each side of the sizes that the small levels, the help and the list need.
-type Columns = Int where 78 <= it <= 81
-type Rows = Int where 11 <= it <= 23
-
-test "a puzzle that's out of sight changes only by a key that the screen offers" (
-  level: SmallLevel,
-  presses: Presses,
-  cover: Cover,
-  columns: Columns,
-  rows: Rows,
-) {
-  set_time_limit(120s)
-  var app = App.new()
-  app.change_level(level)
-  for press in presses { _ = type_keys(edit app, press.typed) }
-  _ = type_keys(edit app, cover.typed)
-  expect_hidden_puzzle_is_safe(app, (columns, rows))
+test "Backspace, Page Up and Page Down do the same as u, Home and End" {
+  expect screen_after("s" + backspace) == screen_after("su")
+  expect screen_after(page_up) == screen_after(home)
+  expect screen_after("kk" + page_down) == screen_after("kk" + end)
 }
 
 test "on every screen, it makes no difference which byte the terminal sends for Backspace" (
@@ -327,14 +89,26 @@ test "on every screen, it makes no difference which byte the terminal sends for 
   follows_escape: Bool,
 ) {
   set_time_limit(120s)
-  var app = App.new()
-  app.change_level(level)
-  for press in presses { _ = type_keys(edit app, press.typed) }
-  _ = type_keys(edit app, cover.typed)
-
+  var app = app_after(level, presses, cover)
   var other = copy app
-  before = if follows_escape { typing.escape } else { "" }
-  expect type_keys(edit other, before + typing.ctrl_h, (80, rows))
-    == type_keys(edit app, before + typing.backspace, (80, rows))
+  before = if follows_escape { escape } else { "" }
+  expect type_keys(edit other, before + ctrl_h, (80, rows))
+    == type_keys(edit app, before + backspace, (80, rows))
   expect other == app
+}
+
+test "a hint points at a move without making it, even after a wrong turn" {
+  expect screen_after("h").contains(each("▶  4", "1 move to go. Slide this layer", "Moves 0"))
+  expect screen_after("ksh").contains("2 moves to go.")
+}
+
+test "no key but h costs a deal its stars" {
+  typed = each("x", "sx", "su", "u", "r\r", "f", "??", "np", "ndp", "kkksx", " " + escape)
+  expect screen_after(typed + end + "kkks").contains("★★★ Solved in 1 move")
+  expect screen_after("dnp" + home + "s").contains("★★★ Solved in 1 move")
+}
+
+test "the key that closes the help does nothing else" {
+  before = each("kkkrk", "kkks")
+  expect screen_after(before + "?" + each("?", "\r", escape)) == screen_after(before)
 }

@@ -17,6 +17,44 @@ pub const escape = "\x1b"
 pub const backspace = "\x7f"
 pub const ctrl_h = "\x08"
 
+// The keys that a generated game is played with.
+pub table Press | typed: Str {
+  up            | up
+  down          | down
+  top           | home
+  bottom        | end
+  left          | left
+  right         | right
+  space         | " "
+  enter         | "\r"
+  escape        | escape
+  slide         | "s"
+  flip          | "f"
+  lift          | "r"
+  undo          | "u"
+  restart       | "x"
+  hint          | "h"
+  deal          | "d"
+  next          | "n"
+  previous      | "p"
+  // The game is saved, ended and started again.
+  reopen        | "q"
+}
+
+pub type Presses = List<Press> where it.size <= 16
+
+// What the puzzle may be hidden behind.
+pub table Cover      | typed: Str {
+  nothing            | ""
+  help               | "?"
+  list               | "l"
+  list_on_next_level | "lj"
+}
+
+// These reach each side of the sizes that the small levels, the help and the list need.
+pub type Columns = Int where 78 <= it <= 81
+pub type Rows = Int where 11 <= it <= 23
+
 pub fn render(edit session: ui.Session, edit app: App) -> Text {
   session.render((edit provider) => with ui.View = edit provider { view.show(edit app) }).text()
 }
@@ -41,6 +79,15 @@ pub fn screen_after(typed: Str) -> Text {
 }
 
 pub fn stack_after(typed: Str) -> Text { seen.stack_panel(screen_after(typed)).letters }
+
+// A game on this level, after these keys.
+pub fn app_after(level: Int, presses: Presses, cover: Cover) -> App {
+  var app = App.new()
+  app.change_level(level)
+  for press in presses { _ = type_keys(edit app, press.typed) }
+  _ = type_keys(edit app, cover.typed)
+  app
+}
 
 // Does just what the words on the screen say.
 pub fn keys_for_hint(screen: Str) -> Text {
