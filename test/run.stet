@@ -18,6 +18,8 @@ fn wait_for(terminal: net.Conn, edit screen: tui.Pane, text: Str) {
 
 fn program() -> exec.Command { settings.program("PROGRAM") else panic("PROGRAM isn't set") }
 
+fn program_path() -> Setting { settings.text("PROGRAM") else panic("PROGRAM isn't set") }
+
 // This keeps the save in the script's folder, and away from the real one.
 fn variables() -> List<exec.EnvVar> {
   here = exec.output("pwd", timeout: 10s)
@@ -26,7 +28,8 @@ fn variables() -> List<exec.EnvVar> {
 
 type Player { child: exec.Child, screen: tui.Pane }
 
-fn Player.start(command: exec.Command) -> Player {
+// Waits until the game shows `expected`.
+fn Player.start(command: exec.Command, expected: Str) -> Player {
   options = exec.Start {
     input: :terminal,
     output: :terminal,
@@ -37,7 +40,9 @@ fn Player.start(command: exec.Command) -> Player {
   }
 
   :started(child) = take exec.start(command, options) else panic("it didn't start")
-  Player { child, screen: tui.Pane.new(80, 24, 0) }
+  var player = Player { child, screen: tui.Pane.new(80, 24, 0) }
+  player.press("", expected)
+  player
 }
 
 fn Player.press(edit self, keys: Str, expected: Str) {
@@ -71,8 +76,7 @@ fn Player.quit(self) {
 // How long a game takes to start and show this.
 fn time_to_reopen(expected: Str) -> Duration {
   began = Clock.monotonic()
-  var player = Player.start(program())
-  player.press("", expected)
+  player = Player.start(program(), expected)
   taken = Clock.monotonic() - began
   player.quit()
   taken
@@ -83,68 +87,83 @@ fn expect_second_game_refused() {
   if second.code() != 1 or not second.error.contains("in use") { panic("a second game got in") }
 }
 
-fn main() {
-  var first = Player.start(program())
-  first.press("", "Moves 0")
-  first.press("kkks", "Solved in 1 move")
+// Leaves the save with three stars, on the last level, whose first deal is hinted.
+fn play_until_killed() {
+  var player = Player.start(program(), "Moves 0")
+  player.press("kkks", "Solved in 1 move")
 
   // The last level has the tallest stack, and takes the longest to deal.
-  first.press("ph", "4 moves to go")
-  _ = Exec.signal(first.child, :kill, false)
-  _ = exec.wait_for_end(first.child)
-  early = time_to_reopen("★ 3/36")
+  player.press("ph", "4 moves to go")
+  _ = Exec.signal(player.child, :kill, false)
+  _ = exec.wait_for_end(player.child)
+}
 
-  var dealer = Player.start(program())
-  dealer.press("", "12/12")
-  dealer.press("l", "not started, hinted")
-  dealer.press("l" + "d".repeat(19), "(21R), deal 20 ")
+// Goes on from that hinted deal to deal 3000.
+fn deal_while_others_start() {
+  var player = Player.start(program(), "12/12")
+  player.press("l", "not started, hinted")
+  player.press("l" + "d".repeat(19), "(21R), deal 20 ")
   for number in 40..=3000 by 20 {
     // The second game starts while the first is saving.
-    dealer.press("d".repeat(20), "")
+    player.press("d".repeat(20), "")
     expect_second_game_refused()
-    dealer.press("", "(21R), deal {number} ")
+    player.press("", "(21R), deal {number} ")
   }
 
-  dealer.quit()
+  player.quit()
+}
+
+fn deal_again_and_go_back(edit player: Player) {
+  player.expect_stack("ABABABACACBCBCBCABC")
+  player.press("dl", "deal 3001 ")
+  player.close_list()
+  player.expect_stack("ABCACACACABABABACBC")
+
+  // All those deals count as one, though the game was started again in between.
+  player.press("ul", "not started, hinted")
+  player.close_list()
+  player.expect_stack("ABCBCBCBCBCACBCBACA")
+}
+
+// The limits in package.stet have to let it make these folders. Leaves three stars in that save.
+fn save_in_new_folders() {
+  for (keys, expected) in [("kkks", "Solved in 1 move"), ("", "★ 3/36")] {
+    var player = Player.start("{program_path()} --save new/folder/save", "1/12")
+    player.press(keys, expected)
+    player.quit()
+  }
+}
+
+// They also have to let it make them again on quitting.
+fn quit_after_folders_are_deleted() {
+  player = Player.start("{program_path()} --save new/folder/save", "★ 3/36")
+  if exec.run("rm -r new", timeout: 10s).code() != 0 { panic("the folder is still there") }
+  player.quit()
+  Player.start("{program_path()} --save new/folder/save", "★ 3/36").quit()
+}
+
+fn save_by_way_of_a_parent_folder() {
+  player = Player.start("{program_path()} --save new/folder/../save", "q quit")
+  if player.screen.frame(0).text().contains("Not saved") { panic("a path with .. wasn't saved") }
+  player.quit()
+}
+
+// Each story starts from the saves that those before it left.
+fn main() {
+  play_until_killed()
+  early = time_to_reopen("★ 3/36")
+  deal_while_others_start()
   late = time_to_reopen("deal 3000 ")
 
   // Dealing from the first would take dozens of times as long.
   if late > early * 3 + 1s { panic("deal 1 opened in {early}, but deal 3000 took {late}") }
 
-  var last = Player.start(program())
-  last.press("", "q quit")
-  last.expect_stack("ABABABACACBCBCBCABC")
-  last.press("dl", "deal 3001 ")
-  last.close_list()
-  last.expect_stack("ABCACACACABABABACBC")
-
-  // All those deals count as one, though the game was started again in between.
-  last.press("ul", "not started, hinted")
-  last.close_list()
-  last.expect_stack("ABCBCBCBCBCACBCBACA")
-
-  // The limits in package.stet have to let it make these folders.
-  path = settings.text("PROGRAM") else panic("PROGRAM isn't set")
-  for (keys, expected) in [("kkks", "Solved in 1 move"), ("", "★ 3/36")] {
-    var other = Player.start("{path} --save new/folder/save")
-    other.press("", "1/12")
-    other.press(keys, expected)
-    other.quit()
-  }
-
-  // They also have to let it make them again on quitting.
-  var bereft = Player.start("{path} --save new/folder/save")
-  bereft.press("", "★ 3/36")
-  if exec.run("rm -r new", timeout: 10s).code() != 0 { panic("the folder is still there") }
-  bereft.quit()
-  var heir = Player.start("{path} --save new/folder/save")
-  heir.press("", "★ 3/36")
-  heir.quit()
-
-  var beside = Player.start("{path} --save new/folder/../save")
-  beside.press("", "q quit")
-  if beside.screen.frame(0).text().contains("Not saved") { panic("a path with .. wasn't saved") }
-  beside.quit()
-
-  last.quit()
+  // This game keeps the usual save locked until the end, so the games with `--save` also show that
+  // two people can play at once.
+  var usual = Player.start(program(), "q quit")
+  deal_again_and_go_back(edit usual)
+  save_in_new_folders()
+  quit_after_folders_are_deleted()
+  save_by_way_of_a_parent_folder()
+  usual.quit()
 }
