@@ -85,3 +85,8 @@ test "a hinted deal earns one star, even after a visit to another level" {
   expect screen_after(each("hs", "hxs", "hnpkkks")).contains("★☆☆ Solved in 1 move, on par.")
   expect screen_after("nhpkkks").contains("★★★ Solved")
 }
+
+test "a hinted stack that comes back in a later deal can earn three stars" {
+  expect screen_after("hddddd").contains("(3C), deal 6") and stack_after("hddddd") == "ABCACABC"
+  expect screen_after("hdddddkkks").contains("★★★ Solved")
+}

@@ -1,5 +1,6 @@
 // What each key does to a puzzle.
 import ./helpers { SmallLevel }
+import ./screen as seen
 import ./typing {
   Cover, Presses, Rows, app_after, backspace, ctrl_h, down, end, escape, home, left, page_down,
   page_up, right, screen_after, stack_after, type_keys, up,
@@ -111,4 +112,11 @@ test "no key but h costs a deal its stars" {
 test "the key that closes the help does nothing else" {
   before = each("kkkrk", "kkks")
   expect screen_after(before + "?" + each("?", "\r", escape)) == screen_after(before)
+}
+
+test "a click and the wheel change nothing" {
+  (click, wheel_up, wheel_down) =
+    ("\x1b[<0;20;12M\x1b[<0;20;12m", "\x1b[<64;20;12M", "\x1b[<65;20;12M")
+  expect seen.stack_panel(screen_after(" k")).held == [1, 2]
+  expect screen_after(" k" + each(click, wheel_up, wheel_down)) == screen_after(" k")
 }

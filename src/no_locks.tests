@@ -31,6 +31,19 @@ test "with no locks, the first game to save a change keeps the file, though it s
   })
 }
 
+test "with no locks, a game that undoes back to what the other last saved can lose the file to it" {
+  on_machine(() => {
+    set_locks(false)
+    (first, second) = (start(), start())
+    _ = press(first, "s")
+    expect_not_saved(press(second, "ks"), "ABABABCA", 1)
+    _ = press(first, "u")
+    expect_shown(press(second, "ks"), "ABACBCAB", level_1(moves: 2))
+    expect_not_saved(press(first, "s"), "ACABABCA", 1)
+    expect_shown(quit_and_reopen(second, first), "ABACBCAB", level_1(moves: 2))
+  })
+}
+
 test "with no locks, a game with a slow disk doesn't save over one that was quicker" {
   on_machine(() => {
     set_locks(false)

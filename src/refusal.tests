@@ -1,4 +1,4 @@
-// The saves that the game won't start on.
+// The saves and the command lines that the game won't start on.
 import server/scenarios { becomes_true, read_file_bytes, run_command, start_command, write_file }
 import ./machine {
   expect_shown, level_1, on_machine, press, quit, saved, screen_of, start, usual_save,
@@ -55,5 +55,21 @@ test "games that start while one is saving are all refused" {
     })
 
     expect_shown(press(game, ""), "ACABABCA", level_1(moves: 3))
+  })
+}
+
+test "--help needs no terminal, and makes no save" {
+  on_machine(() => {
+    result = run_command("--help")
+    expect result.exit_code == 0 and result.stdout.contains("--save FILE")
+    expect read_file_bytes(usual_save) is none
+  })
+}
+
+test "a wrong command line is refused in one line, and makes no save" {
+  on_machine(() => {
+    result = run_command(each("--bogus", "--save", "extra"))
+    expect result.exit_code == 2 and result.stdout.is_empty() and result.stderr.lines().size == 1
+    expect read_file_bytes(usual_save) is none
   })
 }

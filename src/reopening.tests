@@ -1,7 +1,7 @@
 // What a player finds on starting the game again.
 import server/scenarios { becomes_true }
 import ./machine {
-  expect_shown, expect_solved, level_1, level_2, on_machine, press, quit, screen_of, start,
+  expect_shown, expect_solved, level_1, level_2, on_machine, press, quit, saved, screen_of, start,
 }
 import ./screen as seen
 
@@ -101,5 +101,17 @@ test "a chance to take back a deal that has ended doesn't return with the game" 
     screen = press(start(), "u")
     expect_shown(screen, "ABCABCAC", level_1(moves: 0, deal: 2))
     expect screen.contains("no move to take back")
+  })
+}
+
+test "a save with a hint, moves and a deal to take back has the bytes that it always had" {
+  on_machine(() => {
+    quit(start(), "hsdnsk kkkf")
+    expect saved().size == 349 and saved().ends_with([0x82, 0x89, 0x92, 0x3d])
+    game = start()
+    expect_shown(screen_of(game), "ABACBACAC", level_2(moves: 2, total: 1))
+    returned = press(game, "pu")
+    expect_shown(returned, "ABCABCAB", level_1(moves: 1, stars: 1))
+    expect seen.message(returned) == "★☆☆ Solved in 1 move, on par. Try a new deal without hints."
   })
 }

@@ -74,6 +74,16 @@ test "the verdict compares the count with par, and with the shortest solution" {
   expect screen_after("sskkks").contains("★☆☆ Solved in 3 moves, 2 over par. It can be done in 1.")
 }
 
+test "a solution that beats par earns three stars" {
+  var app = App.new()
+  expect seen.stack_panel(type_keys(edit app, "nnnnnn")).letters == "ABCBCBCBABACBC"
+  expect seen.stack_panel(type_keys(edit app, "kkks")).letters == "ABCBACACBCBACA"
+  screen = type_keys(edit app, "j kkkkkkkkf")
+  expect seen.stack_panel(screen).letters == "ABCBCACABABCBC"
+  expect seen.heading(screen).ends_with("★ 3/36")
+  expect seen.message(screen) == "★★★ Solved in 2 moves, 1 under par. There's no shorter way!"
+}
+
 test "the last line lists the keys that work now" {
   expect screen_after("").contains("Space select")
   expect screen_after(" ").contains("Esc let go")

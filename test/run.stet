@@ -1,77 +1,6 @@
-// Types into the built program, PROGRAM, on a terminal of its own, and checks what it draws.
-//
-// Keep this to what needs real time, real locks or the real limits. Test whole screens with a
-// ui.Session.
+// Kills the built program, starts others beside it, and deals a level 3,000 times.
 import exec
-import net
-import settings
-import tasks
-import extra/tui
-
-// Plays the program's output on `screen`, which is a terminal emulator, until that shows `text`.
-fn wait_for(terminal: net.Conn, edit screen: tui.Pane, text: Str) {
-  while not screen.frame(0).text().contains(text) {
-    output = tasks.limit_waits(10s, () => terminal.next()) catch _ { none }
-    _ = screen.push(output else panic("it didn't show {text}, but {screen.frame(0).text()}"))
-  }
-}
-
-fn program() -> exec.Command { settings.program("PROGRAM") else panic("PROGRAM isn't set") }
-
-fn program_path() -> Setting { settings.text("PROGRAM") else panic("PROGRAM isn't set") }
-
-// This keeps the save in the script's folder, and away from the real one.
-fn variables() -> List<exec.EnvVar> {
-  here = exec.output("pwd", timeout: 10s)
-  [exec.any_env("XDG_STATE_HOME", "{here.trim()}/state")]
-}
-
-type Player { child: exec.Child, screen: tui.Pane }
-
-// Waits until the game shows `expected`.
-fn Player.start(command: exec.Command, expected: Str) -> Player {
-  options = exec.Start {
-    input: :terminal,
-    output: :terminal,
-    rows: 24,
-    columns: 80,
-    input_permit: exec.any_input(),
-    settings: variables(),
-  }
-
-  :started(child) = take exec.start(command, options) else panic("it didn't start")
-  var player = Player { child, screen: tui.Pane.new(80, 24, 0) }
-  player.press("", expected)
-  player
-}
-
-fn Player.press(edit self, keys: Str, expected: Str) {
-  terminal = Exec.stream(@child, :input) else panic("it has no terminal")
-  terminal.add(keys.bytes)
-  wait_for(terminal, edit @screen, expected)
-}
-
-// A screen is drawn from the top, so its line of keys shows that all of it has arrived.
-fn Player.close_list(edit self) {
-  @press("", "Enter open it")
-  @press("l", "u undo")
-}
-
-fn Player.expect_stack(self, expected: Str) {
-  panel = @screen.frame(0).text().lines().reversed().filter_map(line => line.split_text("│").get(1))
-  letters =
-    panel.join("").char_list().filter(char => char is 'A'..='C').map(char => "{char}").join("")
-  if letters != expected { panic("the stack is {letters}, and not {expected}") }
-}
-
-fn Player.quit(self) {
-  terminal = Exec.stream(@child, :input) else panic("it has no terminal")
-  terminal.add("q".bytes)
-
-  // Read to the end, since it can't end while the terminal's buffer is full.
-  while tasks.limit_waits(10s, () => terminal.next()) is not none {}
-  if not exec.wait_for_end(@child) is :exited(0) { panic("it didn't end cleanly") }
-}
+import ./playing { Player, expect_success, program, program_path, variables }
 
 // How long a game takes to start and show this.
 fn time_to_reopen(expected: Str) -> Duration {
@@ -137,14 +66,14 @@ fn save_in_new_folders() {
 // They also have to let it make them again on quitting.
 fn quit_after_folders_are_deleted() {
   player = Player.start("{program_path()} --save new/folder/save", "★ 3/36")
-  if exec.run("rm -r new", timeout: 10s).code() != 0 { panic("the folder is still there") }
+  expect_success("rm -r new")
   player.quit()
   Player.start("{program_path()} --save new/folder/save", "★ 3/36").quit()
 }
 
 fn save_by_way_of_a_parent_folder() {
   player = Player.start("{program_path()} --save new/folder/../save", "q quit")
-  if player.screen.frame(0).text().contains("Not saved") { panic("a path with .. wasn't saved") }
+  player.expect_saved(true)
   player.quit()
 }
 
