@@ -1,19 +1,19 @@
 // All that a level remembers while the player is somewhere else.
 import ./game { Game }
-import ./levels { Level }
+import ./levels { Level, distinct_deals }
 import ./puzzle { Puzzle }
 import ./stack { Move }
 
 pub data Attempt {
   deal_number: Int,
-  // The latest deals, ending with the one that's being played. Each depends on the four before it,
+  // The latest deals, ending with the one that's being played. Each depends on those before it,
   // so without these a level would have to deal them all again from the first.
   recent_deals: List<Puzzle>,
   moves: List<Move>,
   is_hinted: Bool,
   // What `u` goes back to, until a move is counted or a hint is taken in this deal.
   dropped: Dropped? = none,
-} where deal_number >= 1 and recent_deals.size == min(deal_number, 5)
+} where has_recent_deals(deal_number, recent_deals.size)
 
 // An attempt that a new deal dropped. Several deals in a row count as one, so it holds no other.
 pub data Dropped {
@@ -21,7 +21,11 @@ pub data Dropped {
   recent_deals: List<Puzzle>,
   moves: List<Move>,
   is_hinted: Bool,
-} where deal_number >= 1 and recent_deals.size == min(deal_number, 5)
+} where has_recent_deals(deal_number, recent_deals.size)
+
+fn has_recent_deals(deal_number: Int, count: Size) -> Bool {
+  deal_number >= 1 and count == min(deal_number, distinct_deals)
+}
 
 pub fn Attempt.puzzle(self) -> read Puzzle { @recent_deals[@recent_deals.size - 1] }
 

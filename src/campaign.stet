@@ -1,6 +1,6 @@
 // Which puzzle the player is on, where they left the other levels, and how well they've done.
 import ./attempt { Attempt, Dropped }
-import ./levels { Level, are_all_different, is_deal_of, levels }
+import ./levels { Level, are_all_different, distinct_deals, is_deal_of, levels }
 import ./progress { Progress, Stars }
 import ./puzzle { Puzzle }
 import ./solver { Solver }
@@ -22,7 +22,7 @@ pub type Campaign {
   pub readonly left: List<Attempt?>,
 }
   claim @level_index < levels.size and @solver == solver_for(levels[@level_index])
-  claim @deal_number >= 1 and @recent_deals.size == min(@deal_number, 5)
+  claim @deal_number >= 1 and @recent_deals.size == min(@deal_number, distinct_deals)
   claim every puzzle in @recent_deals { levels[@level_index].has_shape_of(puzzle) }
   claim every method except [deal_again, take_back_deal] { @recent_deals == old @recent_deals }
   claim if @dropped is some(dropped) {
@@ -96,6 +96,8 @@ spec fn are_as_dealt(level: Level, number: Int, deals: [Puzzle]) -> Bool {
 // The latest deals for a player who does nothing but deal this level again.
 spec fn deals_up_to(level: Level, number: Int) -> [Puzzle] {
   if number <= 0 { return [] }
+
+  // The rule's "four before it" isn't read from `distinct_deals`, so a slip there fails the proof.
   earlier = deals_up_to(level, number - 1).last_items(4)
   puzzle = fresh_deal(level, number, earlier) else return []
   earlier + [puzzle]
@@ -172,13 +174,13 @@ pub fn Campaign.deal_again(edit self, moves: [Move]) -> Int {
   require every move in moves { move.fits(@level().size) }
 
   claim @deal_number == old @deal_number + 1 and not @is_hinted
-  claim @recent_deals == (old @recent_deals).last_items(4) + [@puzzle()]
+  claim @recent_deals == (old @recent_deals).last_items(distinct_deals - 1) + [@puzzle()]
   claim @dropped == ((old @dropped) else (old self).as_dropped(moves))
   claim @dropped?.deal_number == result
 
   dropped = @dropped.take() else @as_dropped(moves)
   way_back = dropped.deal_number
-  earlier = @recent_deals.last_items(4)
+  earlier = @recent_deals.last_items(distinct_deals - 1)
   @recent_deals = earlier + [@level().deal(@solver, @deal_number + 1, earlier)]
   @deal_number += 1
   (@is_hinted, @dropped) = (false, dropped)

@@ -127,6 +127,9 @@ pub spec fn is_deal_of(level: Level, solver: Solver, puzzle: Puzzle) -> Bool {
     and solver.fewest_moves(puzzle.start()) == level.fewest_moves()
 }
 
+// On a level, this many deals in a row all start from different stacks.
+pub const distinct_deals = 5
+
 // On every level, about one scramble in three or more makes a good deal.
 const max_tries = 200
 
@@ -139,7 +142,7 @@ pub fn Level.deal(
   earlier: [Puzzle] = [],
   tries: Size = max_tries,
 ) -> Puzzle {
-  require earlier.size <= 4, solver.size == @size
+  require earlier.size < distinct_deals, solver.size == @size
 
   claim terminates
   claim never panics except [Level.reserve]
@@ -171,17 +174,17 @@ fn is_repeat(start: Stack, earlier: [Puzzle]) -> Bool {
   earlier.any(other => start.has_same_marks(other.start()))
 }
 
-// Five different puzzles, for a deal whose own scrambles all fail. They don't depend on the deal's
+// Different puzzles, for a deal whose own scrambles all fail. They don't depend on the deal's
 // number, so one test of each level shows that no deal is ever left without a puzzle.
 fn Level.reserve(self, solver: Solver) -> List<Puzzle> {
   require solver.size == @size
 
-  claim result.size == 5 and are_all_different(result)
+  claim result.size == distinct_deals and are_all_different(result)
   claim every puzzle in result { is_deal_of(self, solver, puzzle) }
 
   var found = List<Puzzle>()
-  for _ in 0..5 {
-    found.push(@search(solver, 0, found, max_tries) else panic("a level has five different stacks"))
+  for _ in 0..distinct_deals {
+    found.push(@search(solver, 0, found, max_tries) else panic("a level has enough stacks"))
   }
 
   found
