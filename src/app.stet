@@ -33,9 +33,9 @@ pub type App {
   pub readonly glide: Glide? = none,
 }
   // The puzzle that's played is the one that the stars and the hints are for.
-  claim @game.puzzle == @campaign.puzzle()
+  claim @game.puzzle == @campaign.current.puzzle()
   // A new deal can only be taken back before its first move, so going back never loses one.
-  claim if @campaign.dropped is not none { @game.move_count() == 0 }
+  claim if @campaign.current.dropped is not none { @game.move_count() == 0 }
   // The cursor and the hand stay on the stack's layers, and off the seed.
   claim 1 <= @cursor < @game.stack().size()
   claim if @hand is :selecting(anchor) { 1 <= anchor < @game.stack().size() }
@@ -67,7 +67,7 @@ pub type App {
   }
   // A player who never asks for a hint is never held to one star for it.
   claim every method except [act, change_level, open_level, deal_again, undo, hint] {
-    @campaign.is_hinted == old @campaign.is_hinted
+    @campaign.current.is_hinted == old @campaign.current.is_hinted
   }
   // A hinted deal never comes back without its hint.
   claim every method except [act, change_level, open_level] {
@@ -75,7 +75,8 @@ pub type App {
   }
   // Only a counted move or a hint ends the chance to take back a deal.
   claim every method except [act, change_level, open_level, deal_again, undo, hint] {
-    @campaign.dropped == if @game.move_count() == 0 { old @campaign.dropped } else { none }
+    @campaign.current.dropped
+      == if @game.move_count() == 0 { old @campaign.current.dropped } else { none }
   }
   // Nothing that's done on one level reaches another.
   claim every method except [act, change_level, open_level] {
@@ -100,7 +101,7 @@ pub fn App.resume(progress: Progress) -> App {
   campaign = Campaign(progress)
   game = match progress.attempts[progress.level_index] {
     some(attempt) => attempt.game()
-    none => Game(campaign.puzzle())
+    none => Game(campaign.current.puzzle())
   }
 
   App { campaign, game }
@@ -113,9 +114,9 @@ spec fn has_resumed(progress: Progress, app: App) -> Bool {
   if campaign.level_index != index or index >= progress.attempts.size { return false }
   is_as_left = match progress.attempts[index] {
     some(attempt) => campaign.attempt(app.game.played.moves) == attempt
-    none => campaign.deal_number == 1
-      and not campaign.is_hinted
-      and campaign.dropped is none
+    none => campaign.current.deal_number == 1
+      and not campaign.current.is_hinted
+      and campaign.current.dropped is none
       and is_at_start(app)
   }
 
@@ -144,7 +145,8 @@ pub proof fn coming_back_changes_nothing(before: App, later: Progress, after: Ap
   require later.attempts[later.level_index] == before.progress().attempts[later.level_index]
   require has_resumed(later, after)
 
-  claim after.game == before.game and after.campaign.dropped == before.campaign.dropped
+  claim after.game == before.game
+    and after.campaign.current.dropped == before.campaign.current.dropped
   claim every number: Int {
     after.campaign.is_spent(number) == before.campaign.is_spent(number)
   }
@@ -171,17 +173,17 @@ pub fn App.open_level(edit self, level_index: Size) {
 }
 
 pub fn App.deal_again(edit self) {
-  claim is_at_start(self) and not @campaign.is_hinted
-  claim @campaign.deal_number == old @campaign.deal_number + 1
+  claim is_at_start(self) and not @campaign.current.is_hinted
+  claim @campaign.current.deal_number == old @campaign.current.deal_number + 1
   claim @campaign.stars == old @campaign.stars
-  claim @campaign.dropped == ((old @campaign.dropped) else (old self).as_dropped())
+  claim @campaign.current.dropped == ((old @campaign.current.dropped) else (old self).as_dropped())
 
   way_back = @campaign.deal_again(@game.played.moves)
-  (@game, @cursor, @hand) = (Game(@campaign.puzzle()), 1, :empty)
+  (@game, @cursor, @hand) = (Game(@campaign.current.puzzle()), 1, :empty)
   @notice = "Press u to go back to deal {way_back}."
 }
 
-spec fn App.as_dropped(self) -> Dropped { @campaign.as_dropped(@game.played.moves) }
+spec fn App.as_dropped(self) -> Dropped { @campaign.attempt(@game.played.moves).as_dropped() }
 
 // Whatever the player did in between, an attempt that's returned to is the one that was dropped. It
 // has the same puzzle, stacks to undo through and stars for any count, and the same deals follow
@@ -191,9 +193,9 @@ pub proof fn going_back_changes_nothing(before: App, after: App, count: Size) {
   require after.as_dropped() == before.as_dropped()
 
   claim after.game == before.game
-  claim after.campaign.deal_number == before.campaign.deal_number
-  claim after.campaign.recent_deals == before.campaign.recent_deals
-  claim after.campaign.is_hinted == before.campaign.is_hinted
+  claim after.campaign.current.deal_number == before.campaign.current.deal_number
+  claim after.campaign.current.recent_deals == before.campaign.current.recent_deals
+  claim after.campaign.current.is_hinted == before.campaign.current.is_hinted
   claim after.campaign.stars_for(count) == before.campaign.stars_for(count)
 
   trail.moves_decide_the_stacks(after.game.played, before.game.played)
@@ -338,7 +340,7 @@ fn App.play(edit self, move: Move) {
 
 // Points at the next move of a shortest solution from here, and leaves it for the player to make.
 pub fn App.hint(edit self) {
-  claim @campaign.is_hinted and @campaign.dropped is none
+  claim @campaign.current.is_hinted and @campaign.current.dropped is none
 
   stack = @game.stack()
   move = @campaign.solver.best_move(stack) else panic("hints are only for unsolved stacks")
@@ -366,16 +368,21 @@ fn advice(move: Move) -> Text {
 // Takes back a new deal if that can still be done, and otherwise the last move.
 pub fn App.undo(edit self) {
   claim never panics
-  claim @hand is :empty and @campaign.dropped is none and @campaign.stars == old @campaign.stars
-  claim if old @campaign.dropped is some(dropped) { @as_dropped() == dropped and @cursor == 1 }
-  claim if old @campaign.dropped is none {
+  claim @hand is :empty
+    and @campaign.current.dropped is none
+    and @campaign.stars == old @campaign.stars
+  claim if old @campaign.current.dropped is some(dropped) {
+    @as_dropped() == dropped and @cursor == 1
+  }
+
+  claim if old @campaign.current.dropped is none {
     @campaign == old @campaign
       and @game.played.stacks == (old @game.played.stacks)[..max((old @game).move_count(), 1)]
   }
 
   @let_go()
   if @campaign.take_back_deal() is some(moves) {
-    (@game, @cursor) = (Game.replayed(@campaign.puzzle(), moves), 1)
+    (@game, @cursor) = (Game.replayed(@campaign.current.puzzle(), moves), 1)
   } else if not @game.undo() {
     @notice = "There's no move to take back."
   }

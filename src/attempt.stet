@@ -1,9 +1,10 @@
-// All that a level remembers while the player is somewhere else.
+// The player's attempt at a deal, which is all that a level remembers.
 import ./game { Game }
 import ./levels { Level, distinct_deals }
 import ./puzzle { Puzzle }
 import ./stack { Move }
 
+// A save has these fields side by side, by name, so regrouping or renaming them changes its bytes.
 pub data Attempt {
   deal_number: Int,
   // The latest deals, ending with the one that's being played. Each depends on those before it,
@@ -16,6 +17,9 @@ pub data Attempt {
 } where has_recent_deals(deal_number, recent_deals.size)
 
 // An attempt that a new deal dropped. Several deals in a row count as one, so it holds no other.
+//
+// It's a type of its own because a save has just these four fields for it, where an Attempt would
+// be written with five. `as_dropped` and `restored` are the only code that converts between them.
 pub data Dropped {
   deal_number: Int,
   recent_deals: List<Puzzle>,
@@ -25,6 +29,16 @@ pub data Dropped {
 
 fn has_recent_deals(deal_number: Int, count: Size) -> Bool {
   deal_number >= 1 and count == min(deal_number, distinct_deals)
+}
+
+pub fn Attempt.as_dropped(take self) -> Dropped {
+  Attempt { deal_number, recent_deals, moves, is_hinted, .. } = take self
+  Dropped { deal_number, recent_deals, moves, is_hinted }
+}
+
+pub fn Dropped.restored(take self) -> Attempt {
+  Dropped { deal_number, recent_deals, moves, is_hinted } = take self
+  Attempt { deal_number, recent_deals, moves, is_hinted }
 }
 
 pub fn Attempt.puzzle(self) -> read Puzzle { @recent_deals[@recent_deals.size - 1] }

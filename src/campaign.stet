@@ -1,5 +1,5 @@
 // Which puzzle the player is on, where they left the other levels, and how well they've done.
-import ./attempt { Attempt, Dropped }
+import ./attempt { Attempt }
 import ./levels { Level, are_all_different, distinct_deals, is_deal_of, levels }
 import ./progress { Progress, Stars }
 import ./puzzle { Puzzle }
@@ -8,25 +8,18 @@ import ./stack { Move }
 
 pub type Campaign {
   pub readonly level_index: Size,
-  pub readonly deal_number: Int,
   pub readonly solver: Solver,
-  // This level's latest deals, ending with the one that's being played.
-  pub readonly recent_deals: List<Puzzle>,
-  // Whether the player has asked for a hint in this deal.
-  pub readonly is_hinted: Bool,
-  // The attempt that the player can still go back to, by taking back this deal.
-  pub readonly dropped: Dropped?,
+  // This level's attempt, without its moves. The Game has those while the level is open.
+  pub readonly current: Attempt,
   // The best for each level, from any of its deals.
   pub readonly stars: List<Stars>,
   // Each level as the player left it. There's none for this level, or one that's never been opened.
   pub readonly left: List<Attempt?>,
 }
   claim @level_index < levels.size and @solver == solver_for(levels[@level_index])
-  claim @deal_number >= 1 and @recent_deals.size == min(@deal_number, distinct_deals)
-  claim every puzzle in @recent_deals { levels[@level_index].has_shape_of(puzzle) }
-  claim every method except [deal_again, take_back_deal] { @recent_deals == old @recent_deals }
-  claim if @dropped is some(dropped) {
-    dropped.fits(levels[@level_index]) and dropped.deal_number < @deal_number and not @is_hinted
+  claim @current.fits(levels[@level_index]) and @current.moves.is_empty()
+  claim every method except [deal_again, take_back_deal] {
+    @current.recent_deals == old @current.recent_deals
   }
   claim every method {
     if (old self).is_as_dealt() { @is_as_dealt() }
@@ -41,17 +34,17 @@ pub type Campaign {
   claim @stars.size == levels.size
   claim every method except [record_solution] { @stars == old @stars }
   claim every method except [deal_again, take_back_deal, record_hint] {
-    @is_hinted == old @is_hinted
+    @current.is_hinted == old @current.is_hinted
   }
   // No going back and dealing again can lead to a hinted deal without its hint.
-  claim @is_spent(@deal_number) == @is_hinted
+  claim @is_spent(@current.deal_number) == @current.is_hinted
   claim every method { keeps_hints(old self, self) }
 
 // A deal is spent if it's hinted, or if it's earlier than any that the player can return to.
 pub spec fn Campaign.is_spent(self, number: Int) -> Bool {
-  (earliest, is_hinted) = match @dropped {
+  (earliest, is_hinted) = match @current.dropped {
     some(dropped) => (dropped.deal_number, dropped.is_hinted)
-    none => (@deal_number, @is_hinted)
+    none => (@current.deal_number, @current.is_hinted)
   }
 
   number < earliest or (number == earliest and is_hinted)
@@ -66,22 +59,18 @@ pub spec fn keeps_hints(before: Campaign, after: Campaign) -> Bool {
 // Checking this would take every deal from the first, so a campaign that's resumed doesn't. It
 // holds of a new game and after each change to one, and so of any progress that this program made.
 pub spec fn Campaign.is_as_dealt(self) -> Bool {
-  are_as_dealt(levels[@level_index], @deal_number, @recent_deals)
-    and was_as_dealt(levels[@level_index], @dropped)
-    and all_as_dealt(@left)
+  was_as_dealt(levels[@level_index], @current) and all_as_dealt(@left)
 }
 
 pub spec fn all_as_dealt(attempts: [Attempt?]) -> Bool {
   every index in 0..min(attempts.size, levels.size) {
-    if attempts[index] is some(attempt) {
-      are_as_dealt(levels[index], attempt.deal_number, attempt.recent_deals)
-        and was_as_dealt(levels[index], attempt.dropped)
-    }
+    if attempts[index] is some(attempt) { was_as_dealt(levels[index], attempt) }
   }
 }
 
-spec fn was_as_dealt(level: Level, slot: Dropped?) -> Bool {
-  dropped = slot else return true
+spec fn was_as_dealt(level: Level, attempt: Attempt) -> Bool {
+  if not are_as_dealt(level, attempt.deal_number, attempt.recent_deals) { return false }
+  dropped = attempt.dropped else return true
   are_as_dealt(level, dropped.deal_number, dropped.recent_deals)
 }
 
@@ -115,7 +104,9 @@ pub fn Campaign.new(progress: Progress) -> Campaign {
   claim result.left == progress.attempts.with_item_at(progress.level_index, none)
   claim match progress.attempts[progress.level_index] {
     some(attempt) => result.attempt(attempt.moves) == attempt
-    none => result.deal_number == 1 and not result.is_hinted and result.dropped is none
+    none => result.current.deal_number == 1
+      and not result.current.is_hinted
+      and result.current.dropped is none
   }
 
   claim if all_as_dealt(progress.attempts) { result.is_as_dealt() }
@@ -132,11 +123,8 @@ pub fn Campaign.new(progress: Progress) -> Campaign {
 
   Campaign {
     level_index: progress.level_index,
-    deal_number: attempt.deal_number,
     solver,
-    recent_deals: attempt.recent_deals,
-    is_hinted: attempt.is_hinted,
-    dropped: attempt.dropped,
+    current: Attempt { ..attempt, moves: [] },
     stars: progress.stars,
     left,
   }
@@ -146,75 +134,62 @@ fn solver_for(level: Level) -> Solver { Solver(level.target, level.size) }
 
 pub fn Campaign.level(self) -> read Level { levels[@level_index] }
 
-pub fn Campaign.puzzle(self) -> read Puzzle { @recent_deals[@recent_deals.size - 1] }
+// `moves` are those that have been made in this deal, here and below.
+pub fn Campaign.attempt(self, moves: [Move]) -> Attempt { Attempt { ..@current, moves } }
 
-pub fn Campaign.attempt(self, moves: [Move]) -> Attempt {
-  Attempt {
-    deal_number: @deal_number,
-    recent_deals: @recent_deals,
-    moves,
-    is_hinted: @is_hinted,
-    dropped: @dropped,
-  }
-}
-
-pub fn Campaign.as_dropped(self, moves: [Move]) -> Dropped {
-  Dropped { deal_number: @deal_number, recent_deals: @recent_deals, moves, is_hinted: @is_hinted }
-}
-
-// `moves` are those that have been made in this deal.
 pub fn Campaign.progress(self, moves: [Move]) -> Progress {
   var attempts = copy @left
   attempts[@level_index] = @attempt(moves)
   Progress { level_index: @level_index, attempts, stars: copy @stars }
 }
 
-// `moves` are those that have been made in this deal. Returns the number of the deal to go back to.
+// Returns the number of the deal to go back to.
 pub fn Campaign.deal_again(edit self, moves: [Move]) -> Int {
   require every move in moves { move.fits(@level().size) }
 
-  claim @deal_number == old @deal_number + 1 and not @is_hinted
-  claim @recent_deals == (old @recent_deals).last_items(distinct_deals - 1) + [@puzzle()]
-  claim @dropped == ((old @dropped) else (old self).as_dropped(moves))
-  claim @dropped?.deal_number == result
+  claim @current.deal_number == old @current.deal_number + 1 and not @current.is_hinted
+  claim @current.recent_deals
+    == (old @current.recent_deals).last_items(distinct_deals - 1) + [@current.puzzle()]
+  claim @current.dropped == ((old @current.dropped) else (old self).attempt(moves).as_dropped())
+  claim @current.dropped?.deal_number == result
 
-  dropped = @dropped.take() else @as_dropped(moves)
+  dropped = @current.dropped.take() else @attempt(moves).as_dropped()
   way_back = dropped.deal_number
-  earlier = @recent_deals.last_items(distinct_deals - 1)
-  @recent_deals = earlier + [@level().deal(@solver, @deal_number + 1, earlier)]
-  @deal_number += 1
-  (@is_hinted, @dropped) = (false, dropped)
+  deal_number = @current.deal_number + 1
+  earlier = @current.recent_deals.last_items(distinct_deals - 1)
+  recent_deals = earlier + [@level().deal(@solver, deal_number, earlier)]
+  @current = Attempt { deal_number, recent_deals, moves: [], is_hinted: false, dropped }
   way_back
 }
 
 // Returns the moves of the attempt that it goes back to, or none if there's no deal to take back.
 pub fn Campaign.take_back_deal(edit self) -> List<Move>? {
   claim never panics
-  claim @dropped is none
+  claim @current.dropped is none
   claim match result {
-    some(moves) => old @dropped == @as_dropped(moves)
+    some(moves) => old @current.dropped == @attempt(moves).as_dropped()
     none => self == old self
   }
 
-  Dropped { deal_number, recent_deals, moves, is_hinted } = try @dropped.take()
-  (@deal_number, @recent_deals, @is_hinted) = (deal_number, recent_deals, is_hinted)
-  moves
+  dropped = try @current.dropped.take()
+  @current = dropped.restored()
+  replace(edit @current.moves, [])
 }
 
-pub fn Campaign.record_move(edit self) { @dropped = none }
+pub fn Campaign.record_move(edit self) { @current.dropped = none }
 
-pub fn Campaign.record_hint(edit self) { (@is_hinted, @dropped) = (true, none) }
+pub fn Campaign.record_hint(edit self) { (@current.is_hinted, @current.dropped) = (true, none) }
 
 // One star is for solving a puzzle, two are for meeting par and three are for a shortest solution.
 pub fn Campaign.stars_for(self, moves: Size) -> Stars {
-  spec is_unaided = not @is_hinted
+  spec is_unaided = not @current.is_hinted
   claim result >= 1
-  claim (result >= 2) == (moves <= @puzzle().par() and is_unaided)
+  claim (result >= 2) == (moves <= @current.puzzle().par() and is_unaided)
   claim if @is_as_dealt() {
-    (result == 3) == (moves <= @solver.fewest_moves(@puzzle().start()) and is_unaided)
+    (result == 3) == (moves <= @solver.fewest_moves(@current.puzzle().start()) and is_unaided)
   }
 
-  if @is_hinted { return 1 }
+  if @current.is_hinted { return 1 }
   if moves <= @level().fewest_moves() { 3 } else if moves <= @level().par() { 2 } else { 1 }
 }
 

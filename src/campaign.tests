@@ -23,7 +23,7 @@ test "a worse attempt takes no stars away, and other levels get none" {
 fn first_deal(level_number: Int) -> Text {
   var campaign = Campaign(Progress())
   campaign.change_level(level_number - 1)
-  letters(campaign.puzzle().start())
+  letters(campaign.current.puzzle().start())
 }
 
 test first_deal {
@@ -46,10 +46,10 @@ test "on every level, no deal is one of the four before it, or the mirror image 
   var campaign = Campaign(Progress()), starts = List<Text>()
   campaign.change_level(each(0..levels.size))
   for _ in 1..=40 {
-    start = letters(campaign.puzzle().start())
+    start = letters(campaign.current.puzzle().start())
     expect not starts.last_items(4).flat_map(word => with_mirror_image(word)).has(start)
-    expect campaign.puzzle().par() == pars[campaign.level_index]
-    expect campaign.solver.fewest_moves(campaign.puzzle().start())
+    expect campaign.current.puzzle().par() == pars[campaign.level_index]
+    expect campaign.solver.fewest_moves(campaign.current.puzzle().start())
       == campaign.level().fewest_moves()
     starts.push(start)
     _ = campaign.deal_again([])
@@ -73,7 +73,7 @@ test "a level and a deal number give the same puzzle, whatever came before" (ste
 
     var fresh = Campaign(Progress())
     if campaign.level_index > 0 { fresh.change_level(campaign.level_index) }
-    for _ in 1..campaign.deal_number { _ = fresh.deal_again([]) }
-    expect campaign.puzzle() == fresh.puzzle()
+    for _ in 1..campaign.current.deal_number { _ = fresh.deal_again([]) }
+    expect campaign.current.puzzle() == fresh.current.puzzle()
   }
 }

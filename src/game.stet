@@ -1,4 +1,5 @@
-// One attempt at a puzzle.
+// The puzzle on the screen, with each stack that the player's moves have led through. An Attempt
+// remembers only the moves, and a Game is made from it by playing them again.
 import ./puzzle { Puzzle }
 import ./stack { Move, Stack }
 import ./trail { Trail }

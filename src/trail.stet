@@ -1,5 +1,5 @@
 // A series of moves, with each stack along the way. A scramble, a solution and the player's own
-// attempt are all trails.
+// moves are all trails.
 import bytes { Bytes }
 import ./stack { Move, Stack }
 

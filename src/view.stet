@@ -70,7 +70,7 @@ fn board(app: App, is_saved: Bool, rows: Size) {
 fn heading(app: App) {
   campaign = app.campaign
   level = campaign.level()
-  deal = if campaign.deal_number > 1 { ", deal {campaign.deal_number}" } else { "" }
+  deal = if campaign.current.deal_number > 1 { ", deal {campaign.current.deal_number}" } else { "" }
   is_over_par = app.game.move_count() > app.game.puzzle.par()
   ui.row(gap: 2, padding: (1, 0), () => {
     ui.label("{campaign.level_index + 1}/{levels.size}", style: Style { dim: true })
@@ -135,7 +135,7 @@ fn verdict(app: App) -> Text {
   }
 
   fewest = app.campaign.level().fewest_moves()
-  comment = if app.campaign.is_hinted {
+  comment = if app.campaign.current.is_hinted {
     "Try a new deal without hints."
   } else if moves > fewest {
     "It can be done in {fewest}."

@@ -73,7 +73,7 @@ test "keys stop when the window shrinks, and work again when it grows" {
 test "a key that's typed ahead doesn't reach a level that turns out not to fit" {
   var app = App.new()
   _ = type_keys(edit app, "psh", (80, 20))
-  expect type_keys(edit app, "") == screen_after("p") and not app.campaign.is_hinted
+  expect type_keys(edit app, "") == screen_after("p") and not app.campaign.current.is_hinted
 }
 
 test "q quits from any screen, whether or not it fits" {
