@@ -9,9 +9,6 @@ import terminal
 import extra/term_ui as ui
 import ./app { App }
 import ./keys
-import ./progress { Progress }
-import ./save_file { SaveFile }
-import ./save_format
 import ./saver { Saver }
 import ./view
 
@@ -73,28 +70,13 @@ fn xdg_save_path() -> Path? {
   }
 }
 
-// Why the game won't start on a file.
-type Refusal { line: LogLine }
-
-fn load(path: Path?) -> (SaveFile?, Progress) {
-  named = path else return (none, Progress())
-  (file, contents) = SaveFile.open(named) catch e {
-    if e.reason is :busy { fail Refusal { line: "{named} is in use by another game" } }
-    fail Refusal { line: "can't read the save: {e}" }
-  }
-
-  progress = save_format.decode(contents)
-    else fail Refusal { line: "{named} is damaged, or isn't a save" }
-  (file, progress)
-}
-
 fn main() -> u8 {
   options = cli.read<Options>("stacking-faults") catch e { return cli.report(e) }
   path = save_path(options)
-  (file, progress) = load(path) catch e { return io.report(1, "stacking-faults: {e.line}") }
+  (opened, progress) = Saver.open(path) catch e { return io.report(1, "stacking-faults: {e.line}") }
 
   var app = App.resume(progress)
-  with Lender = SaverSlot { saver: Saver(file, app.progress()) } {
+  with Lender = SaverSlot { saver: opened } {
     ending = run_on_screen(edit app) catch e {
       return io.report(1, "stacking-faults: can't use the terminal: {e}")
     }

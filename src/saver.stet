@@ -1,5 +1,6 @@
-// Keeps the save up to date as the game is played.
+// Loads the save, and keeps it up to date as the game is played.
 import io
+import ./app { App }
 import ./progress { Progress }
 import ./save_file { SaveFile }
 import ./save_format
@@ -7,15 +8,29 @@ import ./save_format
 pub type Saver {
   // There's none if the player has no home folder.
   file: SaveFile?,
+  // This only decides when to try again. Whether the file may be replaced is up to the SaveFile.
   last_tried: Progress? = none,
   // Why the latest try failed.
   pub readonly failure: io.Error? = none,
 }
 
-pub fn Saver.new(take file: SaveFile?, start: Progress) -> Saver {
-  var saver = Saver { file }
-  if edit saver.file is some(opened) { opened.assume_if_empty(save_format.encode(start)) }
-  saver
+// What a game first writes to an empty save.
+const new_game = save_format.encode(App.new().progress())
+
+// Why the game won't start on a file.
+pub data Refusal { line: LogLine }
+
+// Returns the progress to start from. With no path, the game is played without saving.
+pub fn Saver.open(path: Path?) -> (Saver, Progress) fails Refusal {
+  named = path else return (Saver { file: none }, Progress())
+  (file, contents) = SaveFile.open(named, new_game) catch e {
+    if e.reason is :busy { fail Refusal { line: "{named} is in use by another game" } }
+    fail Refusal { line: "can't read the save: {e}" }
+  }
+
+  progress = save_format.decode(contents)
+    else fail Refusal { line: "{named} is damaged, or isn't a save" }
+  (Saver { file }, progress)
 }
 
 // Tries once for each change. The first call always writes, to find out whether saving works.
