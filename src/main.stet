@@ -4,11 +4,11 @@
 import cli
 import io
 import screen_io { ScreenIo }
-import settings
 import terminal
 import extra/term_ui as ui
 import ./app { App }
 import ./keys
+import ./save_place
 import ./saver { Saver }
 import ./view
 
@@ -54,25 +54,9 @@ fn run_on_screen(edit app: App) -> ui.Ending {
   ending
 }
 
-fn save_path(options: Options) -> Path? {
-  options.save?.path()
-    else xdg_save_path()
-    else settings.path("HOME/.local/state/stacking-faults/progress")
-}
-
-// The XDG standard says that a relative folder counts as unset.
-fn xdg_save_path() -> Path? {
-  folder = try settings.text("XDG_STATE_HOME")
-  if folder.starts_with("/") {
-    settings.path("XDG_STATE_HOME/stacking-faults/progress")
-  } else {
-    none
-  }
-}
-
 fn main() -> u8 {
   options = cli.read<Options>("stacking-faults") catch e { return cli.report(e) }
-  path = save_path(options)
+  path = save_place.find(options.save?.path())
   (opened, progress) = Saver.open(path) catch e { return io.report(1, "stacking-faults: {e.line}") }
 
   var app = App.resume(progress)

@@ -48,17 +48,3 @@ test "Esc and a key that's right behind it are two keys" {
   is_solved = Stdout.out.contains("Solved in 1 move")
   expect is_solved
 }
-
-test "whatever XDG_STATE_HOME is, the save doesn't depend on the working folder" (
-  text: Text,
-  is_absolute: Bool,
-) {
-  value = if is_absolute { "/{text}" } else { text }
-  if value.has('\0') { return }  // No variable can hold one.
-  Env.vars = Map.of_pairs([("HOME", "/home/ann"), ("XDG_STATE_HOME", value)])
-  path = save_path(Options { save: none }) else panic("there's a home folder")
-  expect path.display().starts_with("/")
-  if not value.starts_with("/") {
-    expect path.display() == "/home/ann/.local/state/stacking-faults/progress"
-  }
-}

@@ -1,4 +1,4 @@
-// Which file the game saves in.
+import system { FakeEnv }
 import server/scenarios { read_file_bytes }
 import ./machine {
   expect_not_saved, expect_solved, has_warned, on_machine, press, quit, screen_of, start,
@@ -6,9 +6,7 @@ import ./machine {
 }
 import ./main
 
-with scenarios
-
-test "the save is where the option or the variables say" {
+test "the save is where the option or the variables say" with scenarios {
   on_machine(() => {
     places = [
       ("", usual_save),
@@ -28,7 +26,7 @@ test "the save is where the option or the variables say" {
   })
 }
 
-test "a relative XDG_STATE_HOME counts as unset" {
+test "a relative XDG_STATE_HOME counts as unset" with scenarios {
   on_machine(() => {
     value = each("rel", "./rel", "../rel", ".", "~/rel")
     quit(start("XDG_STATE_HOME={value}"), "kkks")
@@ -37,11 +35,26 @@ test "a relative XDG_STATE_HOME counts as unset" {
   })
 }
 
-test "with a relative XDG_STATE_HOME and no home folder, the game is played without saving" {
+test "with a relative XDG_STATE_HOME and no home folder, the game is played without saving"
+    with scenarios {
   scenarios.run(main.main, autostart: false, () => {
     game = start("XDG_STATE_HOME=rel")
     expect_not_saved(press(game, "kkks"), "ABCABCAB", 1)
     quit(game)
     expect has_warned(game) and read_file_bytes("rel/stacking-faults/progress") is none
   })
+}
+
+test "whatever XDG_STATE_HOME is, the save doesn't depend on the working folder" (
+  text: Text,
+  is_absolute: Bool,
+) with Env = FakeEnv.new() {
+  value = if is_absolute { "/{text}" } else { text }
+  if value.has('\0') { return }  // No variable can hold one.
+  Env.vars = Map.of_pairs([("HOME", "/home/ann"), ("XDG_STATE_HOME", value)])
+  path = find(none) else panic("there's a home folder")
+  expect path.display().starts_with("/")
+  if not value.starts_with("/") {
+    expect path.display() == "/home/ann/.local/state/stacking-faults/progress"
+  }
 }
