@@ -1,6 +1,6 @@
 // What each key does.
 import extra/term_ui as ui
-import extra/tui { Key }
+import extra/tui { Key, Mods }
 import ./app { App }
 import ./levels { levels }
 
@@ -45,40 +45,42 @@ pub fn ways_out(app: App) -> Str {
   }
 }
 
-// These keys lead to another screen, so they work even if this one doesn't fit the window.
-pub fn handle_ways_out(edit app: App) {
-  if ui.is_pressed(:char('q')) { ui.quit() }
+// If the page doesn't fit the window, only the keys that lead to another screen work.
+pub fn handle(edit app: App, page_fits: Bool) {
+  on([:char('q')], edit app, (edit _) => ui.quit(), keeps_notice: true)
   match app.page {
     :puzzle => {
-      on([:char('?')], edit app, App.open_help)
-      if ui.is_pressed(:char('l')) { app.open_list() }
-      on([:char('n')], edit app, (edit it) => it.change_level(1))
-      on([:char('p')], edit app, (edit it) => it.change_level(-1))
+      if page_fits { handle_puzzle(edit app) }
+      handle_leaving_puzzle(edit app)
     }
     :help => on([:char('?'), :escape, :enter], edit app, App.close_page)
-    :list(_) => if is_any_pressed([:char('l'), :escape, :enter]) { app.close_page() }
+    :list(selected) => handle_list(edit app, selected, page_fits)
   }
 }
 
-pub fn handle(edit app: App) {
-  match app.page {
-    :puzzle => handle_puzzle(edit app)
-    :help => {}
-    :list(selected) => handle_list(edit app, selected)
-  }
+fn handle_leaving_puzzle(edit app: App) {
+  on([:char('n')], edit app, (edit it) => it.change_level(1))
+  on([:char('p')], edit app, (edit it) => it.change_level(-1))
+  on([:char('?')], edit app, App.open_help)
 
-  handle_ways_out(edit app)
+  // A hint is still there after a look at the list, so this and the list's keys keep the notice.
+  on([:char('l')], edit app, App.open_list, keeps_notice: true)
 }
 
-// The list's keys don't go through App.act, so that a hint is still there afterward.
-fn handle_list(edit app: App, selected: Size) {
-  if is_any_pressed([:up, :char('k')]) { app.move_in_list(-1) }
-  if is_any_pressed([:down, :char('j')]) { app.move_in_list(1) }
-  if ui.is_pressed(:home) { app.move_in_list(-levels.size) }
-  if ui.is_pressed(:end) { app.move_in_list(levels.size) }
+fn handle_list(edit app: App, selected: Size, page_fits: Bool) {
+  if page_fits {
+    on([:up, :char('k')], edit app, (edit it) => it.move_in_list(-1), keeps_notice: true)
+    on([:down, :char('j')], edit app, (edit it) => it.move_in_list(1), keeps_notice: true)
+    on([:home], edit app, (edit it) => it.move_in_list(-levels.size), keeps_notice: true)
+    on([:end], edit app, (edit it) => it.move_in_list(levels.size), keeps_notice: true)
+  }
 
-  // On the player's own level, Enter is just a way out.
-  if selected != app.campaign.level_index and ui.is_pressed(:enter) { app.open_level(selected) }
+  on([:char('l'), :escape], edit app, App.close_page, keeps_notice: true)
+  if page_fits and selected != app.campaign.level_index {
+    on([:enter], edit app, (edit it) => it.open_level(selected))
+  } else {
+    on([:enter], edit app, App.close_page, keeps_notice: true)
+  }
 }
 
 fn handle_puzzle(edit app: App) {
@@ -95,6 +97,7 @@ fn handle_puzzle(edit app: App) {
 
   on([:escape], edit app, App.let_go)
   on([:char('u'), :backspace], edit app, App.undo)
+  on([:char('h')], edit app, App.undo, mods: :ctrl)  // Some terminals send this for Backspace.
   on([:char('x')], edit app, App.restart)
   on([:char('d')], edit app, App.deal_again)
 }
@@ -117,12 +120,14 @@ fn handle_moves(edit app: App) {
   on([:char('h')], edit app, App.hint)
 }
 
-fn on(keys: [Key], edit app: App, action: fn(edit App)) {
-  if is_any_pressed(keys) { app.act(action) }
-}
-
-fn is_any_pressed(keys: [Key]) -> Bool {
-  keys.any(key => ui.is_pressed(key))
-    // Some terminals send Ctrl-H for Backspace.
-    or (keys.has(:backspace) and ui.is_pressed(:char('h'), mods: :ctrl))
+// Every key is bound by this. A hint or a notice ends at the key, unless it `keeps_notice`.
+fn on(
+  keys: [Key],
+  edit app: App,
+  action: fn(edit App),
+  mods: Mods = :plain,
+  keeps_notice: Bool = false,
+) {
+  if not keys.any(key => ui.is_pressed(key, mods)) { return }
+  if keeps_notice { action(edit app) } else { app.act(action) }
 }

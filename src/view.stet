@@ -27,7 +27,7 @@ pub fn show(edit app: App, is_saved: Bool = true) {
 
     if columns < board_columns or rows < needed_rows {
       ui.text("Make the window at least {board_columns} by {needed_rows}. {keys.ways_out(app)}")
-      return keys.handle_ways_out(edit app)
+      return keys.handle(edit app, page_fits: false)
     }
 
     centered(() => {
@@ -40,7 +40,7 @@ pub fn show(edit app: App, is_saved: Bool = true) {
       key_summary(app)
     })
 
-    keys.handle(edit app)
+    keys.handle(edit app, page_fits: true)
   })
 
   if app.glide is not none and ui.every("glide", glide.frame_time) { app.advance_glide() }
