@@ -3,7 +3,8 @@ import extra/term_ui as ui
 import extra/tui { Style }
 import ./attempt { Attempt }
 import ./levels { levels }
-import ./progress { Progress, shown_stars, shown_total }
+import ./progress { Progress }
+import ./star_text { shown_stars, shown_total }
 
 // A row for each level, two borders, the columns' names, the total and the line of keys below.
 pub const rows = levels.size + 5

@@ -38,7 +38,7 @@ fn save_and_show(edit app: App) {
   saver.keep(app.progress())
   is_saved = saver.failure is none
   Lender.give_back(saver)
-  view.show(edit app, is_saved)
+  view.show_and_handle_keys(edit app, is_saved)
 }
 
 // Takes over the terminal, runs the view until it ends, and then puts the terminal back.

@@ -3,13 +3,9 @@ import bytes { Bytes }
 import ./attempt { Attempt }
 import ./levels { levels }
 
-const max_stars = 3
+pub const max_stars = 3
 
 pub type Stars = Int where 0 <= it <= max_stars
-
-pub fn shown_stars(count: Stars) -> Text { "★".repeat(count) + "☆".repeat(max_stars - count) }
-
-pub fn shown_total(stars: [Stars]) -> Text { "★ {stars.sum()}/{stars.size * max_stars}" }
 
 pub data Progress {
   level_index: Size,

@@ -11,8 +11,8 @@ const columns_per_atom = 3 * columns_per_step
 const left_margin = 6
 const right_margin = 3
 
-pub const mark = "◆"
-pub const mark_style = Style { color: :yellow }
+const mark = "◆"
+const mark_style = Style { color: :yellow }
 
 table color_of(position: Position) -> Color {
   :a => :red

@@ -56,7 +56,11 @@ pub type Columns = Int where 78 <= it <= 81
 pub type Rows = Int where 11 <= it <= 23
 
 pub fn render(edit session: ui.Session, edit app: App) -> Text {
-  session.render((edit provider) => with ui.View = edit provider { view.show(edit app) }).text()
+  session
+    .render((edit provider) => with ui.View = edit provider {
+      view.show_and_handle_keys(edit app, is_saved: true)
+    })
+    .text()
 }
 
 // Returns the screen once the layers have come to rest.

@@ -1,4 +1,4 @@
-// What the screen shows.
+// Draws the screen, and passes the player's keys on to keys.stet.
 import extra/term_ui as ui
 import extra/tui { Run, Style }
 import ./app { App }
@@ -7,8 +7,8 @@ import ./help
 import ./keys
 import ./level_list
 import ./levels { levels }
-import ./progress { shown_stars, shown_total }
 import ./side_view
+import ./star_text { shown_stars, shown_total }
 
 const board_columns = 80
 const target_columns = 32
@@ -16,34 +16,43 @@ const target_columns = 32
 // The heading, the panels' two borders, the message and the keys.
 const rows_around_layers = 5
 
-pub fn show(edit app: App, is_saved: Bool = true) {
+// One pass of the interface. The keys are handled here because which of them work depends on
+// whether the page fits the window.
+pub fn show_and_handle_keys(edit app: App, is_saved: Bool) {
   ui.with_size((columns, rows) => {
-    layers = app.game.stack().size()
-    needed_rows = match app.page {
-      :puzzle => layers + rows_around_layers
-      :help => help.rows
-      :list(_) => level_list.rows
-    }
-
-    if columns < board_columns or rows < needed_rows {
+    needed_rows = rows_needed_by(app)
+    page_fits = columns >= board_columns and rows >= needed_rows
+    if page_fits {
+      page(app, is_saved, rows)
+    } else {
       ui.text("Make the window at least {board_columns} by {needed_rows}. {keys.ways_out(app)}")
-      return keys.handle(edit app, page_fits: false)
     }
 
-    centered(() => {
-      match app.page {
-        :puzzle => board(app, is_saved, side_view.rows_for(layers, rows - rows_around_layers))
-        :help => help.page()
-        :list(selected) => level_list.page(app.progress(), selected)
-      }
-
-      key_summary(app)
-    })
-
-    keys.handle(edit app, page_fits: true)
+    keys.handle(edit app, page_fits)
   })
 
   if app.glide is not none and ui.every("glide", glide.frame_time) { app.advance_glide() }
+}
+
+fn rows_needed_by(app: App) -> Int {
+  match app.page {
+    :puzzle => app.game.stack().size() + rows_around_layers
+    :help => help.rows
+    :list(_) => level_list.rows
+  }
+}
+
+fn page(app: App, is_saved: Bool, rows: Int) {
+  layers = app.game.stack().size()
+  centered(() => {
+    match app.page {
+      :puzzle => board(app, is_saved, side_view.rows_for(layers, rows - rows_around_layers))
+      :help => help.page()
+      :list(selected) => level_list.page(app.progress(), selected)
+    }
+
+    key_summary(app)
+  })
 }
 
 fn centered(children: fn()) {

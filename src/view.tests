@@ -55,7 +55,10 @@ test "the count turns red only once it's over par" {
   app.change_level(6)
   for count in 1..=4 {
     session.send_keys("s")
-    frame = session.render((edit provider) => with ui.View = edit provider { show(edit app) })
+    frame = session.render((edit provider) => with ui.View = edit provider {
+      show_and_handle_keys(edit app, is_saved: true)
+    })
+
     red = frame.runs().join([]).filter(run => run.style.color == :red)
     expect frame.text().contains("Moves {count}  Par 3")
     expect red.any(run => run.text.contains("Moves")) == (count == 4)
@@ -95,7 +98,9 @@ test "Not saved hides nothing else, even beside the tallest stack" {
   var app = App.new(), session = ui.Session.new((80, 24))
   usual = type_keys(edit app, each("h", "kkks", "pdh"))
   unsaved = session
-    .render((edit provider) => with ui.View = edit provider { show(edit app, is_saved: false) })
+    .render((edit provider) => with ui.View = edit provider {
+      show_and_handle_keys(edit app, is_saved: false)
+    })
     .text()
   expect unsaved.contains("Not saved") and not usual.contains("Not saved")
   expect unsaved.lines().filter(line => not line.contains("Your stack"))
