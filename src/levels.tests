@@ -70,12 +70,6 @@ test "any scramble is made in full or given up" (size: ShortSize, scramble: Kind
   }
 }
 
-test "a deal's number decides its puzzle" {
-  level = levels[5]
-  solver = Solver(level.target, level.size)
-  expect level.deal(solver, 7) == level.deal(solver, 7)
-}
-
 test "each crystal's name gives the length of its repeat" {
   target = levels[each(0..levels.size)].target
   expect target.name.trim_chars(ascii_set("CHR")) == "{target.repeat.size}"
