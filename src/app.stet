@@ -44,6 +44,37 @@ pub type App {
   claim if @hand is :selecting(anchor) { 1 <= anchor < @game.stack().size() }
   claim if @hand is :carrying(run) { Move.reinsert(run, @cursor).fits(@game.stack().size()) }
   claim if @page is :list(selected) { selected < levels.size }
+  // Stars are only given for a stack that's solved, and for the count that solved it. They're
+  // never taken away.
+  claim every method {
+    @campaign.stars == old @campaign.stars
+      or (@game.is_solved()
+        and @campaign.stars[@campaign.level_index] == @campaign.stars_for(@game.move_count()))
+  }
+  claim every method {
+    every level, count in @campaign.stars { count >= (old @campaign.stars)[level] }
+  }
+  // The rules on dealing go on holding, from `App.new`.
+  claim every method {
+    if (old @campaign).is_as_dealt() { @campaign.is_as_dealt() }
+  }
+  // The last three claims say what stays as it was: the other levels, the deal and the stack. Each
+  // leaves out the methods that are meant to change that, and `act`, which runs any of them.
+  //
+  // Nothing that's done on one level reaches another, and a hinted deal never comes back without
+  // its hint.
+  claim every method except [act, change_level, open_level] {
+    @campaign.left == old @campaign.left
+      and @campaign.level_index == old @campaign.level_index
+      and keeps_hints(old @campaign, @campaign)
+  }
+  // A player who never asks for a hint is never held to one star for it, and only a counted move or
+  // a hint ends the chance to take back a deal.
+  claim every method except [act, change_level, open_level, deal_again, undo, hint] {
+    @campaign.current.is_hinted == old @campaign.current.is_hinted
+      and @campaign.current.dropped
+        == if @game.move_count() == 0 { old @campaign.current.dropped } else { none }
+  }
   // Pointing, selecting, carrying and asking for a hint never move a layer or change the count.
   claim every method except [
     act,
@@ -58,37 +89,9 @@ pub type App {
     undo,
     restart,
   ] { @game == old @game }
-  // Stars are only given for a stack that's solved, and for the count that solved it. They're
-  // never taken away.
-  claim every method {
-    @campaign.stars == old @campaign.stars
-      or (@game.is_solved()
-        and @campaign.stars[@campaign.level_index] == @campaign.stars_for(@game.move_count()))
-  }
-  claim every method {
-    every level, count in @campaign.stars { count >= (old @campaign.stars)[level] }
-  }
-  // A player who never asks for a hint is never held to one star for it.
-  claim every method except [act, change_level, open_level, deal_again, undo, hint] {
-    @campaign.current.is_hinted == old @campaign.current.is_hinted
-  }
-  // A hinted deal never comes back without its hint.
-  claim every method except [act, change_level, open_level] {
-    keeps_hints(old @campaign, @campaign)
-  }
-  // Only a counted move or a hint ends the chance to take back a deal.
-  claim every method except [act, change_level, open_level, deal_again, undo, hint] {
-    @campaign.current.dropped
-      == if @game.move_count() == 0 { old @campaign.current.dropped } else { none }
-  }
-  // Nothing that's done on one level reaches another.
-  claim every method except [act, change_level, open_level] {
-    @campaign.left == old @campaign.left and @campaign.level_index == old @campaign.level_index
-  }
-  claim every method {
-    if (old @campaign).is_as_dealt() { @campaign.is_as_dealt() }
-  }
 
+// A new game, as a missing or empty save opens. The proofs on dealing start here: this claim is
+// their first step, and every method, saving and resuming each keep it true.
 pub fn App.new() -> App {
   claim result.campaign.is_as_dealt()
 
@@ -135,7 +138,7 @@ pub fn App.shown_stack(self) -> Stack {
   if @hand is :carrying(run) { @game.stack().after(:reinsert(run, @cursor)) } else { @game.stack() }
 }
 
-// Does what a key asks. A notice lasts until then.
+// Does what a key asks, which ends any notice, and starts a glide if the layers have moved.
 pub fn App.act(edit self, action: fn(edit App)) {
   (from, puzzle) = (@shown_stack(), copy @game.puzzle)
   @notice.clear()
