@@ -17,7 +17,13 @@ pub type Campaign {
   pub readonly left: List<Attempt?>,
 }
   claim @level_index < levels.size and @solver == solver_for(levels[@level_index])
-  claim @current.fits(levels[@level_index]) and @current.moves.is_empty()
+  claim @current.moves.is_empty()
+  claim every puzzle in @current.recent_deals { levels[@level_index].has_shape_of(puzzle) }
+  claim if @current.dropped is some(dropped) {
+    dropped.fits(levels[@level_index])
+      and dropped.deal_number < @current.deal_number
+      and not @current.is_hinted
+  }
   claim every method except [deal_again, take_back_deal] {
     @current.recent_deals == old @current.recent_deals
   }
@@ -144,6 +150,7 @@ pub fn Campaign.progress(self, moves: [Move]) -> Progress {
 }
 
 // Returns the number of the deal to go back to.
+// allow(slow-guard): The `require` makes one pass over the moves, which are about to be copied anyway.
 pub fn Campaign.deal_again(edit self, moves: [Move]) -> Int {
   require every move in moves { move.fits(@level().size) }
 
