@@ -150,7 +150,7 @@ pub fn Campaign.progress(self, moves: [Move]) -> Progress {
 }
 
 // Returns the number of the deal to go back to.
-// allow(slow-guard): The `require` makes one pass over the moves, which are about to be copied anyway.
+// allow(slow-guard): The `require` is one pass over the moves, which are then copied anyway.
 pub fn Campaign.deal_again(edit self, moves: [Move]) -> Int {
   require every move in moves { move.fits(@level().size) }
 
